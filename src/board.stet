@@ -1,7 +1,7 @@
 // The desk's stories, reporters and editors, and every change that can be made to them.
 import idmap { Id, IdMap, NamedIdMap }
 import unicode
-import ./capacity { Minute, Shift, Work }
+import ./capacity { Job, Minute, Shift, Work, Workload, is_feasible }
 
 // A person's name or a story's title.
 pub type Name = Text where not it.is_empty(), "can't be blank"
@@ -14,7 +14,12 @@ pub data Brief { title: Name, deadline: Minute, work: Work, notes: Text = "" }
 
 pub data Story { brief: Brief, editor: Id<Editor>, reporter: Id<Reporter>? = none }
 
+// Who is to take each of some stories. If a reporter is leaving, any story of theirs that isn't
+// listed is left with no reporter.
+pub data Reassignment { takers: Map<Id<Story>, Id<Reporter>>, leaver: Id<Reporter>? = none }
+
 pub data NameTaken {}
+pub data Overloaded { reporter: Id<Reporter>, shortfall: Int }
 pub data EditorInUse { story_count: Size }
 
 // People are keyed by `unicode.name_key`, so that a picker never shows two who look the same.
@@ -28,6 +33,14 @@ pub type Board {
     if @stories.get(id) is some(story) {
       @editors.has(story.editor)
         and if story.reporter is some(reporter) { @reporters.has(reporter) }
+    }
+  }
+  // `reassign` is the only way to hand a story to a reporter.
+  claim every method except [reassign] {
+    every id: Id<Story> {
+      if @stories.get(id)?.reporter is some(reporter) {
+        (old @stories).get(id)?.reporter == reporter
+      }
     }
   }
 
@@ -85,3 +98,138 @@ pub fn Board.set_editor(edit self, story: Id<Story>, editor: Id<Editor>) {
 }
 
 pub fn Board.remove_story(edit self, story: Id<Story>) { _ = @stories.remove(story) }
+
+pub fn Board.unassign(edit self, story: Id<Story>) {
+  require @stories.has(story)
+
+  @stories.at(story).reporter = none
+}
+
+pub fn Board.stories_reported_by(self, reporter: Id<Reporter>) -> List<Id<Story>> {
+  claim every id: Id<Story> { result.has(id) == (@stories.get(id)?.reporter == reporter) }
+
+  @stories.ids().filter(id => @stories.at(id).reporter == reporter)
+}
+
+// Returns whether a reassignment makes sense here, whatever anyone's hours are.
+pub fn Board.is_well_formed(self, change: Reassignment) -> Bool {
+  every story, taker in change.takers {
+    @stories.has(story)
+      and @reporters.has(taker)
+      and taker != change.leaver
+      and (change.leaver is none or @stories.at(story).reporter == change.leaver)
+  }
+}
+
+// Carries out all of a reassignment, or else none of it.
+pub fn Board.reassign(edit self, change: Reassignment, now: Minute) {
+  require @is_well_formed(change)
+
+  // It's accepted exactly when everyone who receives a story can finish all of their work in time.
+  claim succeeds == every _, taker in change.takers {
+    is_feasible(
+      (old @reporters).at(taker).shift,
+      jobs_of(reassigned(old @stories, change), taker),
+      now,
+    )
+  }
+
+  claim if succeeds {
+    identical(@stories, reassigned(old @stories, change))
+  } else {
+    identical(self, old self)
+  }
+
+  claim if succeeds {
+    every id: Id<Reporter> {
+      identical(
+        @reporters.get(id),
+        if id == change.leaver { none } else { (old @reporters).get(id) },
+      )
+    }
+  }
+
+  // A departure loses no story, and doesn't touch a story that was someone else's.
+  claim every id: Id<Story> {
+    if (old @stories).get(id) is some(was) {
+      @stories.get(id) is some(story)
+        and story.brief == was.brief
+        and story.editor == was.editor
+        and (change.leaver is none
+          or was.reporter == change.leaver
+          or story.reporter == was.reporter)
+    }
+  }
+
+  after = reassigned(@stories, change)
+  for _, taker in change.takers {
+    shortfall = workload(after, taker, @reporters.at(taker).shift, now).shortfall()
+    if shortfall > 0 { fail Overloaded { reporter: taker, shortfall } }
+  }
+
+  @stories = after
+  if change.leaver is some(leaver) { _ = @reporters.remove(leaver) }
+}
+
+fn reassigned(stories: IdMap<Story>, change: Reassignment) -> IdMap<Story> {
+  claim every id: Id<Story> { result.has(id) == stories.has(id) }
+  claim every id: Id<Story> {
+    if stories.get(id) is some(was) {
+      result.at(id) == Story { ..was, reporter: reporter_after(change, id, was.reporter) }
+    }
+  }
+
+  var after = copy stories
+  ids = stories.ids()
+  for at, id in ids {
+    invariant every other: Id<Story> {
+      if stories.get(other) is some(was) {
+        after.at(other).reporter
+          == if ids[..at].has(other) {
+            reporter_after(change, other, was.reporter)
+          } else {
+            was.reporter
+          }
+      }
+    }
+
+    edit story = after.at(id)
+    if story.reporter == change.leaver { story.reporter = none }
+    if change.takers.get(id) is some(taker) { story.reporter = taker }
+  }
+
+  after
+}
+
+spec fn reporter_after(
+  change: Reassignment,
+  story: Id<Story>,
+  was: Id<Reporter>?,
+) -> Id<Reporter>? {
+  if change.takers.has(story) {
+    change.takers.get(story)
+  } else if was == change.leaver {
+    none
+  } else {
+    was
+  }
+}
+
+spec fn jobs_of(stories: IdMap<Story>, reporter: Id<Reporter>) -> [Job] {
+  stories.values
+    .filter(story => story.reporter == reporter)
+    .map(story => Job { deadline: story.brief.deadline, work: story.brief.work })
+}
+
+pub fn Brief.job(self) -> Job { Job { deadline: @deadline, work: @work } }
+
+fn workload(stories: IdMap<Story>, reporter: Id<Reporter>, shift: Shift, now: Minute) -> Workload {
+  claim result.jobs == jobs_of(stories, reporter) and result.shift == shift and result.now == now
+
+  var jobs = List<Job>()
+  for story in stories.values {
+    if story.reporter == reporter { jobs.push(story.brief.job()) }
+  }
+
+  Workload(shift, jobs, now)
+}
