@@ -18,5 +18,5 @@
    they have left before it.
 4. An editor can't be removed while a story still names them.
 5. When a reporter leaves, no story is lost, and nobody else's story moves.
-6. A story that nobody can take in time is flagged, and one that somebody can take isn't.
+6. A story with no reporter is flagged if nobody can take it in time, and not if somebody can.
 7. Closing the board doesn't lose the desk's work.

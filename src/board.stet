@@ -171,6 +171,28 @@ pub fn Board.reassign(edit self, change: Reassignment, now: Minute) {
   if change.leaver is some(leaver) { _ = @reporters.remove(leaver) }
 }
 
+// Returns what each reporter who stays would have after a reassignment, whether or not it fits.
+pub fn Board.workloads_after(
+  self,
+  change: Reassignment,
+  now: Minute,
+) -> Map<Id<Reporter>, Workload> {
+  after = reassigned(@stories, change)
+  staying = @reporters.by_id.ids().filter(id => id != change.leaver)
+  Map.of(staying, id => (id, workload(after, id, @reporters.at(id).shift, now)))
+}
+
+pub fn Board.workloads(self, now: Minute) -> Map<Id<Reporter>, Workload> {
+  @workloads_after(Reassignment { takers: Map() }, now)
+}
+
+// Sorts stories by deadline, and then by title.
+pub fn Board.in_deadline_order(self, take stories: List<Id<Story>>) -> List<Id<Story>> {
+  stories.sorted_by(
+    id => (@stories.at(id).brief.deadline, @stories.at(id).brief.title, id.number())
+  )
+}
+
 fn reassigned(stories: IdMap<Story>, change: Reassignment) -> IdMap<Story> {
   claim every id: Id<Story> { result.has(id) == stories.has(id) }
   claim every id: Id<Story> {

@@ -1,0 +1,69 @@
+// Who would take each of a departing reporter's stories. The board doesn't change until the editor
+// accepts it.
+import idmap { Id }
+import ./board { Board, Reassignment, Reporter, Story }
+import ./capacity { Minute }
+import ./outlook { Outlook, Row }
+import ./planner
+
+pub type Proposal {
+  pub readonly leaver: Id<Reporter>,
+  pub readonly takers: Map<Id<Story>, Id<Reporter>>,
+  pub readonly origin: Origin,
+}
+
+pub type Origin =
+  // No other proposal would place more stories.
+  | best
+  // There were too many ways to try them all.
+  | best_found
+  | adjusted
+
+pub fn Proposal.new(desk: Board, leaver: Id<Reporter>, now: Minute) -> Proposal {
+  stories = desk.in_deadline_order(desk.stories_reported_by(leaver))
+  staying = desk.workloads_after(Reassignment { takers: Map(), leaver }, now)
+  found = planner.plan(stories.map(id => desk.stories.at(id).brief.job()), staying.values())
+
+  reporters = staying.keys()
+  var takers = Map<Id<Story>, Id<Reporter>>()
+  for at, story in stories {
+    if found.takers[at] is some(position) { takers[story] = reporters[position] }
+  }
+
+  Proposal { leaver, takers, origin: if found.is_best { :best } else { :best_found } }
+}
+
+pub fn Proposal.reassignment(self) -> Reassignment {
+  Reassignment { takers: @takers, leaver: @leaver }
+}
+
+// This may overload the taker, as half of a swap does. The board refuses the proposal if that
+// lasts.
+pub fn Proposal.set_taker(edit self, story: Id<Story>, taker: Id<Reporter>?) {
+  if taker is some(reporter) { @takers[story] = reporter } else { _ = @takers.swap_remove(story) }
+  @origin = :adjusted
+}
+
+// Catches up with a change to the board. The editor's own choices are kept if they've made any.
+pub fn Proposal.refresh(edit self, desk: Board, now: Minute) {
+  if @origin is :adjusted {
+    @takers.retain((story, _) => desk.stories.has(story))
+  } else {
+    self = Proposal(desk, @leaver, now)
+  }
+}
+
+// Returns how the leaver's stories would fare. One is short if its taker would be late for
+// anything, since that's what the board would refuse.
+pub fn Proposal.outlook(self, desk: Board, now: Minute) -> Outlook {
+  workloads = desk.workloads_after(@reassignment(), now)
+  rows = desk.in_deadline_order(desk.stories_reported_by(@leaver)).map(story => {
+    job = desk.stories.at(story).brief.job()
+    taker = @takers.get(story)
+      else return Row { story, status: outlook.unassigned_status(job, workloads) }
+    shortfall = workloads[taker].shortfall()
+    Row { story, status: if shortfall > 0 { :short(shortfall) } else { :on_time } }
+  })
+
+  Outlook { rows, workloads }
+}
