@@ -2,10 +2,12 @@
 // caller says what time it is.
 import idmap { Id }
 import unicode
-import ./board { Board, Editor, Reporter, Story }
+import ./action { Action }
+import ./board { Board, Brief, Editor, Reassignment, Reporter, Story }
 import ./capacity { Minute }
 import ./outlook { Outlook }
-import ./times { WallClock }
+import ./picker { Picker }
+import ./times { WallClock, show_minutes }
 
 pub type App {
   pub readonly desk: Board,
@@ -17,7 +19,12 @@ pub type App {
   pub story_row: Size = 0,
   pub reporter_row: Size = 0,
   pub editor_row: Size = 0,
+  pub dialog: Dialog? = none,
+  // Why the last key did nothing.
+  pub notice: Text = "",
 }
+
+pub type Dialog = picker(Picker) | confirm_cut(Id<Story>)
 
 pub data EditorRow { editor: Id<Editor>, story_count: Size }
 
@@ -50,4 +57,40 @@ pub fn App.selected_story(self) -> Id<Story>? { @outlook.rows.get(@story_row)?.s
 
 fn App.select(edit self, story: Id<Story>) {
   if @outlook.rows.find_where(row => row.story == story) is some(at) { @story_row = at }
+}
+
+data OffTheCalendar {}
+
+// If the action is refused, the notice says why, and its dialog stays open for another try.
+pub fn App.perform(edit self, action: Action) {
+  @apply(action) catch e {
+    @notice = match e {
+      board.Overloaded(overload) => "Refused: {@desk.reporters.at(overload.reporter).name} would be {show_minutes(overload.shortfall)} short."
+      board.EditorInUse(use) =>
+        "Refused: that editor still has {use.story_count.with_noun("story", "stories")}."
+      OffTheCalendar(_) => "Refused: the deadline can't move that far."
+    }
+
+    return
+  }
+
+  @dialog = none
+  @refresh()
+}
+
+fn App.apply(edit self, action: Action) {
+  match action {
+    :go_to(story) => @select(story)
+    :assign(story, taker) =>
+      @desk.reassign(Reassignment { takers: Map.of_pairs([(story, taker)]) }, @clock.now)
+    :unassign(story) => @desk.unassign(story)
+    :set_editor(story, editor) => @desk.set_editor(story, editor)
+    :bump(story, minutes) => {
+      brief = @desk.stories.at(story).brief
+      deadline = Minute.of(brief.deadline + minutes) else fail OffTheCalendar {}
+      @desk.set_brief(story, Brief { ..brief, deadline })
+    }
+    :remove_story(story) => @desk.remove_story(story)
+    :remove_editor(editor) => @desk.remove_editor(editor)
+  }
 }

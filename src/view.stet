@@ -1,14 +1,26 @@
 // The layout of the screen, and what each key does.
+import idmap { Id }
 import extra/term_ui as ui
 import extra/tui { Style }
 import ./app { App }
+import ./board { Story }
 import ./capacity { Minute }
+import ./dialogs
+import ./picker
 import ./tables { alarm }
+
+const bump_minutes = 15
 
 pub fn show(edit state: App, now: Minute) {
   // The timer's only job is to make the view run again, and see the new time.
   _ = ui.every("clock", 1s)
   state.set_time(now)
+
+  // A notice lasts until the next key.
+  ui.intercept_keys(_ => {
+    state.notice.clear()
+    false
+  })
 
   header(state)
   story_panel(edit state)
@@ -17,8 +29,15 @@ pub fn show(edit state: App, now: Minute) {
     editor_panel(edit state)
   })
 
+  if ui.is_pressed(:char('/'), help: "find") {
+    state.dialog = :picker(picker.of_stories(state))
+    ui.focus("stories")
+  }
+
   if ui.is_pressed(:char('q'), help: "quit") { ui.quit() }
+  if not state.notice.is_empty() { ui.text(state.notice, style: alarm) }
   ui.key_help()
+  dialogs.show(edit state)
 }
 
 fn header(state: App) {
@@ -32,7 +51,32 @@ fn header(state: App) {
 }
 
 fn story_panel(edit state: App) {
-  ui.panel("Stories", height: :fill, () => tables.stories(edit state))
+  ui.panel("Stories", height: :fill, () => {
+    tables.stories(edit state)
+    if state.selected_story() is some(story) { story_keys(edit state, story) }
+  })
+}
+
+fn story_keys(edit state: App, story: Id<Story>) {
+  if ui.is_pressed(:char('a'), help: "assign") {
+    state.dialog = :picker(picker.of_takers(state, story))
+  }
+
+  if ui.is_pressed(:char('u'), help: "unassign") { state.perform(:unassign(story)) }
+  if ui.is_pressed(:char('e'), help: "editor") {
+    title = state.desk.stories.at(story).brief.title
+    state.dialog = :picker(picker.of_editors(state, title, editor => :set_editor(story, editor)))
+  }
+
+  if ui.is_pressed(:char('b'), help: "bump {bump_minutes}m") {
+    state.perform(:bump(story, bump_minutes))
+  }
+
+  if ui.is_pressed(:char('B'), help: "back {bump_minutes}m") {
+    state.perform(:bump(story, -bump_minutes))
+  }
+
+  if ui.is_pressed(:char('x'), help: "cut") { state.dialog = :confirm_cut(story) }
 }
 
 fn reporter_panel(edit state: App) {
@@ -40,5 +84,9 @@ fn reporter_panel(edit state: App) {
 }
 
 fn editor_panel(edit state: App) {
-  ui.panel("Editors", width: :fill, () => tables.editors(edit state))
+  ui.panel("Editors", width: :fill, () => {
+    tables.editors(edit state)
+    row = state.editors.get(state.editor_row) else return
+    if ui.is_pressed(:char('x'), help: "remove") { state.perform(:remove_editor(row.editor)) }
+  })
 }

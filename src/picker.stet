@@ -1,0 +1,63 @@
+// Choosing a person or a story by typing part of its name.
+import idmap { Id }
+import extra/fuzzy
+import ./action { Action }
+import ./app { App }
+import ./board { Editor, Story }
+import ./times { show_minutes }
+
+pub data Choice { name: Text, detail: Text, is_unlikely: Bool = false, action: Action }
+
+pub type Picker {
+  pub readonly title: Text,
+  pub query: Text = "",
+  pub row: Size = 0,
+  choices: List<Choice>,
+}
+
+// Returns the positions of the choices that match what has been typed, with the best first.
+pub fn Picker.matches(self) -> List<Size> {
+  fuzzy.query(@query).best_match_indexes(@choices.map(choice => choice.name), @choices.size)
+}
+
+pub fn Picker.choice(self, position: Size) -> read Choice { @choices[position] }
+
+pub fn of_stories(state: App) -> Picker {
+  choices = state.outlook.rows.map(row => {
+    brief = state.desk.stories.at(row.story).brief
+    Choice {
+      name: brief.title,
+      detail: state.clock.show(brief.deadline),
+      action: :go_to(row.story),
+    }
+  })
+
+  Picker { title: "Find a story", choices }
+}
+
+// Lists everyone but the story's own reporter, beginning with whoever has the most time for it.
+pub fn of_takers(state: App, story: Id<Story>) -> Picker {
+  Story { brief, reporter: current, .. } = state.desk.stories.at(story)
+  rooms = state.reporters
+    .filter(id => id != current)
+    .map(id => (id, state.outlook.workloads[id].room(brief.deadline)))
+
+  choices = rooms.sorted_by(((_, room)) => -room).map(((id, room)) => Choice {
+    name: state.desk.reporters.at(id).name,
+    detail: "{if room < brief.work { "only " } else { "" }}{show_minutes(room)} free",
+    is_unlikely: room < brief.work,
+    action: :assign(story, id),
+  })
+
+  Picker { title: "Who takes {brief.title} ({show_minutes(brief.work)})?", choices }
+}
+
+pub fn of_editors(state: App, title: Str, action: fn(Id<Editor>) -> Action) -> Picker {
+  choices = state.editors.map(row => Choice {
+    name: state.desk.editors.at(row.editor).name,
+    detail: row.story_count.with_noun("story", "stories"),
+    action: action(row.editor),
+  })
+
+  Picker { title: "Who edits {title}?", choices }
+}
