@@ -1,13 +1,21 @@
 // What a key, a picker or a form can ask for.
 import idmap { Id }
-import ./board { Editor, Reporter, Story }
+import ./board { Brief, Editor, Reporter, Story }
+import ./capacity { Shift }
 
 pub type Action =
   | go_to(Id<Story>)
+  // Asks who will edit a new story, since it can't be added without an editor.
+  | draft_story(Brief)
+  | add_story(Brief, Id<Editor>)
+  | set_brief(Id<Story>, Brief)
   | assign(Id<Story>, Id<Reporter>)
   | unassign(Id<Story>)
   | set_editor(Id<Story>, Id<Editor>)
   // Moves a deadline by this many minutes.
   | bump(Id<Story>, Int)
   | remove_story(Id<Story>)
+  | add_reporter(Reporter)
+  | set_shift(Id<Reporter>, Shift)
+  | add_editor(Editor)
   | remove_editor(Id<Editor>)

@@ -5,6 +5,7 @@ import unicode
 import ./action { Action }
 import ./board { Board, Brief, Editor, Reassignment, Reporter, Story }
 import ./capacity { Minute }
+import ./form { Form }
 import ./outlook { Outlook }
 import ./picker { Picker }
 import ./times { WallClock, show_minutes }
@@ -24,7 +25,7 @@ pub type App {
   pub notice: Text = "",
 }
 
-pub type Dialog = picker(Picker) | confirm_cut(Id<Story>)
+pub type Dialog = form(Form) | picker(Picker) | confirm_cut(Id<Story>)
 
 pub data EditorRow { editor: Id<Editor>, story_count: Size }
 
@@ -59,28 +60,46 @@ fn App.select(edit self, story: Id<Story>) {
   if @outlook.rows.find_where(row => row.story == story) is some(at) { @story_row = at }
 }
 
+pub fn App.begin_story(edit self) {
+  if @editors.is_empty() {
+    @notice = "Every story needs an editor. Press E to add one."
+  } else {
+    @dialog = :form(form.new_story())
+  }
+}
+
 data OffTheCalendar {}
 
 // If the action is refused, the notice says why, and its dialog stays open for another try.
 pub fn App.perform(edit self, action: Action) {
+  before = @dialog.take()
   @apply(action) catch e {
+    @dialog = before
     @notice = match e {
       board.Overloaded(overload) => "Refused: {@desk.reporters.at(overload.reporter).name} would be {show_minutes(overload.shortfall)} short."
       board.EditorInUse(use) =>
         "Refused: that editor still has {use.story_count.with_noun("story", "stories")}."
+      board.NameTaken(_) => "Refused: someone already has that name."
       OffTheCalendar(_) => "Refused: the deadline can't move that far."
     }
 
     return
   }
 
-  @dialog = none
   @refresh()
 }
 
 fn App.apply(edit self, action: Action) {
   match action {
     :go_to(story) => @select(story)
+    :draft_story(brief) =>
+      @dialog = :picker(picker.of_editors(self, brief.title, editor => :add_story(brief, editor)))
+    :add_story(brief, editor) => {
+      story = @desk.add_story(brief, editor)
+      @refresh()
+      @select(story)
+    }
+    :set_brief(story, brief) => @desk.set_brief(story, brief)
     :assign(story, taker) =>
       @desk.reassign(Reassignment { takers: Map.of_pairs([(story, taker)]) }, @clock.now)
     :unassign(story) => @desk.unassign(story)
@@ -91,6 +110,9 @@ fn App.apply(edit self, action: Action) {
       @desk.set_brief(story, Brief { ..brief, deadline })
     }
     :remove_story(story) => @desk.remove_story(story)
+    :add_reporter(reporter) => _ = @desk.add_reporter(reporter)
+    :set_shift(reporter, shift) => @desk.set_shift(reporter, shift)
+    :add_editor(editor) => _ = @desk.add_editor(editor)
     :remove_editor(editor) => @desk.remove_editor(editor)
   }
 }

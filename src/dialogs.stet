@@ -5,16 +5,20 @@ import extra/tui { Style }
 import ./action { Action }
 import ./app { App }
 import ./board { Story }
+import ./form { Form }
 import ./picker { Picker }
 import ./tables { muted }
+import ./times { WallClock }
 
 const width = ui.Length.fixed(62)
+const label_width = ui.Length.fixed(10)
 
 type Answer = waiting | canceled | chosen(Action)
 
 pub fn show(edit state: App) {
   edit open = state.dialog else return
   answer = match edit open {
+    :form(filled) => fill_in(edit filled, state.clock, edit state.notice)
     :picker(choices) => pick(edit choices)
     :confirm_cut(story) => confirm_cut(story, state.desk.stories.at(story).brief.title)
   }
@@ -35,6 +39,43 @@ fn framed(title: Str, content: fn() -> Action?) -> Answer {
   })
 
   answer
+}
+
+// Enter submits the form if it can, and otherwise goes to the first field that needs attention.
+fn fill_in(edit filled: Form, clock: WallClock, edit notice: Text) -> Answer {
+  framed(copy filled.title, () => {
+    var entered_in: form.Kind? = none
+    for edit field in filled.fields {
+      if form_field(edit field, clock) { entered_in = field.kind }
+    }
+
+    current = try entered_in
+    filled.submit(clock) catch invalid {
+      if invalid.kind == current { notice = "{current.label} should be {current.hint}." }
+      ui.focus(invalid.kind.name)
+      return none
+    }
+  })
+}
+
+// Returns true when Enter is pressed in this field.
+fn form_field(edit field: form.Field, clock: WallClock) -> Bool {
+  var is_entered = false
+  ui.row(() => {
+    ui.label(field.kind.label, style: Style { bold: true }, width: label_width)
+    is_entered = ui.text_input(field.kind.name, edit field.text, placeholder: field.placeholder)
+  })
+
+  ui.row(() => {
+    ui.label("", width: label_width)
+    if field.reading(clock) is some(reading) {
+      ui.label(reading, style: Style { color: :green })
+    } else {
+      ui.label(field.kind.hint, style: muted)
+    }
+  })
+
+  is_entered
 }
 
 fn pick(edit choices: Picker) -> Answer {

@@ -6,6 +6,7 @@ import ./app { App }
 import ./board { Story }
 import ./capacity { Minute }
 import ./dialogs
+import ./form
 import ./picker
 import ./tables { alarm }
 
@@ -29,6 +30,13 @@ pub fn show(edit state: App, now: Minute) {
     editor_panel(edit state)
   })
 
+  if ui.is_pressed(:char('n'), help: "new story") {
+    state.begin_story()
+    ui.focus("stories")
+  }
+
+  if ui.is_pressed(:char('R'), help: "add reporter") { state.dialog = :form(form.new_reporter()) }
+  if ui.is_pressed(:char('E'), help: "add editor") { state.dialog = :form(form.new_editor()) }
   if ui.is_pressed(:char('/'), help: "find") {
     state.dialog = :picker(picker.of_stories(state))
     ui.focus("stories")
@@ -58,14 +66,15 @@ fn story_panel(edit state: App) {
 }
 
 fn story_keys(edit state: App, story: Id<Story>) {
+  brief = state.desk.stories.at(story).brief
   if ui.is_pressed(:char('a'), help: "assign") {
     state.dialog = :picker(picker.of_takers(state, story))
   }
 
   if ui.is_pressed(:char('u'), help: "unassign") { state.perform(:unassign(story)) }
   if ui.is_pressed(:char('e'), help: "editor") {
-    title = state.desk.stories.at(story).brief.title
-    state.dialog = :picker(picker.of_editors(state, title, editor => :set_editor(story, editor)))
+    state.dialog =
+      :picker(picker.of_editors(state, brief.title, editor => :set_editor(story, editor)))
   }
 
   if ui.is_pressed(:char('b'), help: "bump {bump_minutes}m") {
@@ -76,11 +85,29 @@ fn story_keys(edit state: App, story: Id<Story>) {
     state.perform(:bump(story, -bump_minutes))
   }
 
+  if ui.is_pressed(:char('d'), help: "deadline") {
+    state.dialog = :form(form.change_deadline(story, brief, state.clock))
+  }
+
+  if ui.is_pressed(:char('h'), help: "hours") {
+    state.dialog = :form(form.change_hours(story, brief))
+  }
+
+  if ui.is_pressed(:char('t'), help: "title") {
+    state.dialog = :form(form.change_title(story, brief))
+  }
+
   if ui.is_pressed(:char('x'), help: "cut") { state.dialog = :confirm_cut(story) }
 }
 
 fn reporter_panel(edit state: App) {
-  ui.panel("Reporters", width: :weighted(2), () => tables.reporters(edit state))
+  ui.panel("Reporters", width: :weighted(2), () => {
+    tables.reporters(edit state)
+    id = state.reporters.get(state.reporter_row) else return
+    if ui.is_pressed(:char('s'), help: "shift") {
+      state.dialog = :form(form.change_shift(id, state.desk.reporters.at(id), state.clock))
+    }
+  })
 }
 
 fn editor_panel(edit state: App) {

@@ -1,70 +1,101 @@
+import ./board { Board }
 import ./driver { Driver, down, escape, shows }
 import ./sample { at }
 
 test "the board shows each story's deadline, hours, reporter and editor" {
-  var board = Driver(sample.desk())
-  screen = board.press("")
+  var desk = Driver(sample.desk())
+  screen = desk.press("")
   expect shows(screen, "Council budget 13:00 1h30m Ann Edna on time")
   expect shows(screen, "Bo 09:00-13:00 1 2h") and shows(screen, "Edna 4")
   expect shows(screen, "Thu 7 Jan 10:00") and not shows(screen, "flagged")
 }
 
 test "flags appear as the day goes on" {
-  var board = Driver(sample.desk())
-  board.now = at(10, 20)
-  screen = board.press("")
+  var desk = Driver(sample.desk())
+  desk.now = at(10, 20)
+  screen = desk.press("")
   expect shows(screen, "Harbor fire 11:00 1h Ann Edna ! 20m short") and shows(screen, "1 flagged")
   expect shows(screen, "Ann 09:00-17:00 3 ! 20m short")
 }
 
 test "a reassigns a story to a reporter who is picked by part of their name" {
-  var board = Driver(sample.desk())
-  screen = board.press("a")
+  var desk = Driver(sample.desk())
+  screen = desk.press("a")
   expect shows(screen, "Who takes Harbor fire (1h)?") and shows(screen, "Bo 1h free")
-  expect shows(board.press("y\r"), "Harbor fire 11:00 1h Cy Edna on time")
-  expect shows(board.press("u"), "Harbor fire 11:00 1h - Edna open")
+  expect shows(desk.press("y\r"), "Harbor fire 11:00 1h Cy Edna on time")
+  expect shows(desk.press("u"), "Harbor fire 11:00 1h - Edna open")
 }
 
 test "a reassignment that doesn't fit is refused, and the picker stays open" {
-  var board = Driver(sample.desk())
-  expect shows(board.press("/mayor\ra"), "Bo only 2h free")
-  screen = board.press("bo\r")
+  var desk = Driver(sample.desk())
+  expect shows(desk.press("/mayor\ra"), "Bo only 2h free")
+  screen = desk.press("bo\r")
   expect shows(screen, "Refused: Bo would be 2h short.") and shows(screen, "Who takes")
 
-  closed = board.press(escape)
+  closed = desk.press(escape)
   expect shows(closed, "Mayor profile 17:00 4h Ann") and not shows(closed, "Refused")
 }
 
 test "a reassignment is judged when it's entered, and not when the picker opened" {
-  var board = Driver(sample.desk())
-  _ = board.press("acy")
-  board.now = at(10, 1)
-  expect shows(board.press("\r"), "Refused: Cy would be 1m short.")
+  var desk = Driver(sample.desk())
+  _ = desk.press("acy")
+  desk.now = at(10, 1)
+  expect shows(desk.press("\r"), "Refused: Cy would be 1m short.")
 }
 
 test "Enter does nothing if nothing matches" {
-  var board = Driver(sample.desk())
-  expect shows(board.press("azzz\r"), "Nothing matches.")
+  var desk = Driver(sample.desk())
+  expect shows(desk.press("azzz\r"), "Nothing matches.")
 }
 
 test "b bumps a deadline, and the selection follows the story" {
-  var board = Driver(sample.desk())
-  expect shows(board.press("bbbbbb"), "Harbor fire 12:30")
-  expect board.state.story_row == 1
-  expect shows(board.press("B"), "Harbor fire 12:15")
+  var desk = Driver(sample.desk())
+  expect shows(desk.press("bbbbbb"), "Harbor fire 12:30")
+  expect desk.state.story_row == 1
+  expect shows(desk.press("B"), "Harbor fire 12:15")
 }
 
 test "x cuts a story only after y" {
-  var board = Driver(sample.desk())
-  _ = board.press("x{escape}")
-  expect board.state.desk.stories.size() == 4
-  expect not shows(board.press("xy"), "Harbor fire")
-  expect shows(board.press("{down}{down}xyxyxyxy"), "Edna 0")
+  var desk = Driver(sample.desk())
+  _ = desk.press("x{escape}")
+  expect desk.state.desk.stories.size() == 4
+  expect not shows(desk.press("xy"), "Harbor fire")
+  expect shows(desk.press("{down}{down}xyxyxyxy"), "Edna 0")
 }
 
 test "an editor can't be removed until their stories have another" {
-  var board = Driver(sample.desk())
-  expect shows(board.press("\t\tx"), "Refused: that editor still has 4 stories.")
-  expect shows(board.press("\teli\r{down}eli\r{down}eli\r\t\tx"), "still has 1 story.")
-  expect not shows(board.press("\t{down}eli\r\t\tx"), "Edna")
+  var desk = Driver(sample.desk())
+  expect shows(desk.press("\t\tx"), "Refused: that editor still has 4 stories.")
+  expect shows(desk.press("\teli\r{down}eli\r{down}eli\r\t\tx"), "still has 1 story.")
+  expect not shows(desk.press("\t{down}eli\r\t\tx"), "Edna")
+}
+
+test "a desk is set up from nothing" {
+  var desk = Driver(Board.new())
+  expect shows(desk.press("n"), "Every story needs an editor.")
+  expect shows(desk.press("EEdna\rR Ann \r9-17\r"), "Ann 09:00-17:00 0 7h")
+  expect shows(desk.press("nFlood\r9:30"), "Fri 8 Jan 2027 09:30")
+  expect shows(desk.press("\r1.5\r"), "Who edits Flood?")
+  expect shows(desk.press("\r"), "Flood Fri 09:30 1h30m - Edna open")
+  expect shows(desk.press("nFire\r+1h\r45m\r\ra\r"), "Fire 11:00 45m Ann Edna on time")
+}
+
+test "a story isn't added if no editor is picked" {
+  var desk = Driver(sample.desk())
+  expect not shows(desk.press("nFlood\r15:00\r1\r{escape}"), "Flood")
+}
+
+test "a form stays open until it can be read" {
+  var desk = Driver(sample.desk())
+  expect shows(desk.press("R \r"), "Name should be")
+  expect shows(desk.press("ANN\rsoon\r"), "Shift should be 9:00-17:00")
+  expect shows(desk.press("\x1518\r"), "someone already has that name")
+  expect shows(desk.press("\tA\r"), "ANNA 10:00-18:00")
+}
+
+test "an edit that makes a reporter late is accepted and flagged" {
+  var desk = Driver(sample.desk())
+  expect shows(desk.press("h1:10\r"), "Harbor fire 11:00 1h10m Ann Edna ! 10m short")
+  expect shows(desk.press("d11:10\rt out\r"), "Harbor fire out 11:10 1h10m Ann Edna on time")
+  expect shows(desk.press("\ts16\r"), "Mayor profile 17:00 4h Ann Edna ! 40m short")
 }
