@@ -8,11 +8,14 @@ import ./capacity { Minute }
 import ./form { Form }
 import ./outlook { Outlook }
 import ./picker { Picker }
+import ./proposal { Proposal }
 import ./times { WallClock, show_minutes }
 
 pub type App {
   pub readonly desk: Board,
   pub readonly clock: WallClock,
+  // While a reporter is leaving, the tables show their stories as this would share them out.
+  pub readonly proposal: Proposal? = none,
   // What the three tables list. `refresh` works these out after each change, and not for each key.
   pub readonly outlook: Outlook,
   pub readonly reporters: List<Id<Reporter>> = [],
@@ -44,7 +47,12 @@ pub fn App.set_time(edit self, now: Minute) {
 // The selection stays on its story, even if that moves in the table.
 fn App.refresh(edit self) {
   selected = @selected_story()
-  @outlook = Outlook(@desk, @clock.now)
+  @outlook = if @proposal is some(proposed) {
+    proposed.outlook(@desk, @clock.now)
+  } else {
+    Outlook(@desk, @clock.now)
+  }
+
   @reporters =
     @outlook.workloads.keys().sorted_by(id => unicode.name_key(@desk.reporters.at(id).name))
   @editors = @desk.editors.by_id.ids()
@@ -55,6 +63,15 @@ fn App.refresh(edit self) {
 }
 
 pub fn App.selected_story(self) -> Id<Story>? { @outlook.rows.get(@story_row)?.story }
+
+// Returns who has this story, or who would have it under the proposal.
+pub fn App.reporter_of(self, story: Id<Story>) -> Id<Reporter>? {
+  if @proposal is some(proposed) {
+    proposed.takers.get(story)
+  } else {
+    @desk.stories.at(story).reporter
+  }
+}
 
 fn App.select(edit self, story: Id<Story>) {
   if @outlook.rows.find_where(row => row.story == story) is some(at) { @story_row = at }
@@ -76,7 +93,10 @@ pub fn App.perform(edit self, action: Action) {
   @apply(action) catch e {
     @dialog = before
     @notice = match e {
-      board.Overloaded(overload) => "Refused: {@desk.reporters.at(overload.reporter).name} would be {show_minutes(overload.shortfall)} short."
+      board.Overloaded(overload) => {
+        name = @desk.reporters.at(overload.reporter).name
+        "Refused: {name} would be {show_minutes(overload.shortfall)} short."
+      }
       board.EditorInUse(use) =>
         "Refused: that editor still has {use.story_count.with_noun("story", "stories")}."
       board.NameTaken(_) => "Refused: someone already has that name."
@@ -84,6 +104,10 @@ pub fn App.perform(edit self, action: Action) {
     }
 
     return
+  }
+
+  if action.affects_plans() and edit @proposal is some(proposed) {
+    proposed.refresh(@desk, @clock.now)
   }
 
   @refresh()
@@ -100,9 +124,8 @@ fn App.apply(edit self, action: Action) {
       @select(story)
     }
     :set_brief(story, brief) => @desk.set_brief(story, brief)
-    :assign(story, taker) =>
-      @desk.reassign(Reassignment { takers: Map.of_pairs([(story, taker)]) }, @clock.now)
-    :unassign(story) => @desk.unassign(story)
+    :assign(story, taker) => @set_reporter(story, taker)
+    :unassign(story) => @set_reporter(story, none)
     :set_editor(story, editor) => @desk.set_editor(story, editor)
     :bump(story, minutes) => {
       brief = @desk.stories.at(story).brief
@@ -112,7 +135,28 @@ fn App.apply(edit self, action: Action) {
     :remove_story(story) => @desk.remove_story(story)
     :add_reporter(reporter) => _ = @desk.add_reporter(reporter)
     :set_shift(reporter, shift) => @desk.set_shift(reporter, shift)
+    :begin_departure(leaver) => {
+      @proposal = Proposal(@desk, leaver, @clock.now)
+      @refresh()
+      @story_row = 0
+    }
+    :propose_again => @proposal = Proposal(@desk, @open_proposal().leaver, @clock.now)
+    :accept_proposal => {
+      @desk.reassign(@open_proposal().reassignment(), @clock.now)
+      @proposal = none
+    }
+    :cancel_departure => @proposal = none
     :add_editor(editor) => _ = @desk.add_editor(editor)
     :remove_editor(editor) => @desk.remove_editor(editor)
   }
+}
+
+fn App.open_proposal(self) -> read Proposal {
+  @proposal else panic("a proposal's keys work only while there is one")
+}
+
+fn App.set_reporter(edit self, story: Id<Story>, reporter: Id<Reporter>?) {
+  if edit @proposal is some(proposed) { return proposed.set_taker(story, reporter) }
+  taker = reporter else return @desk.unassign(story)
+  @desk.reassign(Reassignment { takers: Map.of_pairs([(story, taker)]) }, @clock.now)
 }

@@ -37,9 +37,9 @@ pub fn of_stories(state: App) -> Picker {
 
 // Lists everyone but the story's own reporter, beginning with whoever has the most time for it.
 pub fn of_takers(state: App, story: Id<Story>) -> Picker {
-  Story { brief, reporter: current, .. } = state.desk.stories.at(story)
+  brief = state.desk.stories.at(story).brief
   rooms = state.reporters
-    .filter(id => id != current)
+    .filter(id => id != state.reporter_of(story))
     .map(id => (id, state.outlook.workloads[id].room(brief.deadline)))
 
   choices = rooms.sorted_by(((_, room)) => -room).map(((id, room)) => Choice {
@@ -50,6 +50,16 @@ pub fn of_takers(state: App, story: Id<Story>) -> Picker {
   })
 
   Picker { title: "Who takes {brief.title} ({show_minutes(brief.work)})?", choices }
+}
+
+pub fn of_leavers(state: App) -> Picker {
+  choices = state.reporters.map(id => Choice {
+    name: state.desk.reporters.at(id).name,
+    detail: state.outlook.workloads[id].jobs.size.with_noun("story", "stories"),
+    action: :begin_departure(id),
+  })
+
+  Picker { title: "Who is leaving?", choices }
 }
 
 pub fn of_editors(state: App, title: Str, action: fn(Id<Editor>) -> Action) -> Picker {

@@ -14,14 +14,14 @@ const story_columns = [
   ui.TableColumn { title: "Hours", width: :at_most(8), align: :right },
   ui.TableColumn { title: "Reporter", width: :at_most(14) },
   ui.TableColumn { title: "Editor", width: :at_most(12) },
-  ui.TableColumn { title: "Status", width: :fit },
+  ui.TableColumn { title: "Status", width: :fixed(14) },
 ]
 
 const reporter_columns = [
   ui.TableColumn { title: "Name" },
   ui.TableColumn { title: "Shift", width: :fit },
   ui.TableColumn { title: "Stories", width: :fit, align: :right },
-  ui.TableColumn { title: "Free", width: :fit, align: :right },
+  ui.TableColumn { title: "Free", width: :fixed(9), align: :right },
 ]
 
 const editor_columns = [
@@ -44,7 +44,11 @@ pub fn stories(edit state: App) {
         1 => ui.label(state.clock.show(story.brief.deadline), align: :right)
         2 => ui.label(show_minutes(story.brief.work), align: :right)
         3 => ui.label(
-          if story.reporter is some(id) { state.desk.reporters.at(id).name } else { "-" }
+          if state.reporter_of(row.story) is some(id) {
+            state.desk.reporters.at(id).name
+          } else {
+            "-"
+          }
         )
         4 => ui.label(state.desk.editors.at(story.editor).name)
         else => status_label(row.status)
@@ -78,7 +82,7 @@ pub fn reporters(edit state: App) {
         1 => ui.label(state.clock.show_shift(load.shift))
         2 => ui.label("{load.jobs.size}", align: :right)
         _ if load.shortfall() > 0 =>
-          ui.label("! {show_minutes(load.shortfall())} short", style: alarm, align: :right)
+          ui.label("! -{show_minutes(load.shortfall())}", style: alarm, align: :right)
         _ if load.shift.end <= load.now => ui.label("off", style: muted, align: :right)
         else => ui.label(show_minutes(load.room(load.shift.end)), align: :right)
       }

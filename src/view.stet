@@ -8,6 +8,7 @@ import ./capacity { Minute }
 import ./dialogs
 import ./form
 import ./picker
+import ./proposal { Proposal }
 import ./tables { alarm }
 
 const bump_minutes = 15
@@ -30,11 +31,7 @@ pub fn show(edit state: App, now: Minute) {
     editor_panel(edit state)
   })
 
-  if ui.is_pressed(:char('n'), help: "new story") {
-    state.begin_story()
-    ui.focus("stories")
-  }
-
+  if state.proposal is none { board_keys(edit state) } else { proposal_keys(edit state) }
   if ui.is_pressed(:char('R'), help: "add reporter") { state.dialog = :form(form.new_reporter()) }
   if ui.is_pressed(:char('E'), help: "add editor") { state.dialog = :form(form.new_editor()) }
   if ui.is_pressed(:char('/'), help: "find") {
@@ -48,6 +45,24 @@ pub fn show(edit state: App, now: Minute) {
   dialogs.show(edit state)
 }
 
+fn board_keys(edit state: App) {
+  if ui.is_pressed(:char('n'), help: "new story") {
+    state.begin_story()
+    ui.focus("stories")
+  }
+
+  if ui.is_pressed(:char('l'), help: "reporter leaves") {
+    state.dialog = :picker(picker.of_leavers(state))
+    ui.focus("stories")
+  }
+}
+
+fn proposal_keys(edit state: App) {
+  if ui.is_pressed(:char('y'), help: "accept") { state.perform(:accept_proposal) }
+  if ui.is_pressed(:char('p'), help: "propose again") { state.perform(:propose_again) }
+  if ui.is_pressed(:escape, help: "cancel") { state.perform(:cancel_departure) }
+}
+
 fn header(state: App) {
   ui.row(gap: 2, padding: (1, 0), () => {
     ui.label("News desk", style: Style { bold: true })
@@ -59,10 +74,30 @@ fn header(state: App) {
 }
 
 fn story_panel(edit state: App) {
-  ui.panel("Stories", height: :fill, () => {
+  title = if state.proposal is none { "Stories" } else { "Proposal" }
+  ui.panel(title, height: :fill, () => {
+    if state.proposal is some(proposed) { proposal_summary(state, proposed) }
     tables.stories(edit state)
     if state.selected_story() is some(story) { story_keys(edit state, story) }
   })
+}
+
+fn proposal_summary(state: App, proposed: Proposal) {
+  name = state.desk.reporters.at(proposed.leaver).name
+  count = state.outlook.rows.size
+  outcome: Text = if count == 0 {
+    "They have no stories"
+  } else {
+    "Stories with a taker: {proposed.takers.size} of {count}"
+  }
+
+  caveat = if proposed.origin is :best_found {
+    " There were too many ways to try them all."
+  } else {
+    ""
+  }
+
+  ui.text("{name} is leaving. {outcome}.{caveat}", style: Style { color: :yellow, bold: true })
 }
 
 fn story_keys(edit state: App, story: Id<Story>) {

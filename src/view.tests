@@ -15,7 +15,7 @@ test "flags appear as the day goes on" {
   desk.now = at(10, 20)
   screen = desk.press("")
   expect shows(screen, "Harbor fire 11:00 1h Ann Edna ! 20m short") and shows(screen, "1 flagged")
-  expect shows(screen, "Ann 09:00-17:00 3 ! 20m short")
+  expect shows(screen, "Ann 09:00-17:00 3 ! -20m")
 }
 
 test "a reassigns a story to a reporter who is picked by part of their name" {
@@ -98,4 +98,54 @@ test "an edit that makes a reporter late is accepted and flagged" {
   expect shows(desk.press("h1:10\r"), "Harbor fire 11:00 1h10m Ann Edna ! 10m short")
   expect shows(desk.press("d11:10\rt out\r"), "Harbor fire out 11:10 1h10m Ann Edna on time")
   expect shows(desk.press("\ts16\r"), "Mayor profile 17:00 4h Ann Edna ! 40m short")
+}
+
+test "when a reporter leaves, the proposal is accepted with one key" {
+  var desk = Driver(sample.desk())
+  proposed = desk.press("lan\r")
+  expect shows(proposed, "Ann is leaving. Stories with a taker: 2 of 3.")
+  expect shows(proposed, "Council budget 13:00 1h30m Cy Edna on time")
+  expect shows(proposed, "Mayor profile 17:00 4h - Edna ! no one can")
+  expect shows(proposed, "Cy 09:00-12:00 1 30m") and not shows(proposed, "School strike")
+
+  accepted = desk.press("y")
+  expect shows(accepted, "Harbor fire 11:00 1h Bo") and shows(accepted, "School strike")
+  expect shows(accepted, "Mayor profile 17:00 4h - Edna ! no one can")
+    and not shows(accepted, "Ann")
+}
+
+test "a departure that's canceled changes nothing" {
+  var desk = Driver(sample.desk())
+  before = desk.press("")
+  expect desk.press("lan\racy\r{escape}") == before
+}
+
+test "a proposal is adjusted story by story, and refused until it fits" {
+  var desk = Driver(sample.desk())
+  expect shows(desk.press("lan\racy\r"), "Harbor fire 11:00 1h Cy Edna ! 30m short")
+  expect shows(desk.press("y"), "Refused: Cy would be 30m short.")
+  expect shows(desk.press("{down}u"), "Council budget 13:00 1h30m - Edna open")
+  expect shows(desk.press("abo\ry"), "Council budget 13:00 1h30m Bo Edna on time")
+  expect desk.state.proposal is none
+}
+
+test "a proposal that time has overtaken is refused, and p makes another" {
+  var desk = Driver(sample.desk())
+  _ = desk.press("lan\r")
+  desk.now = at(10, 1)
+  expect shows(desk.press("y"), "Refused: Bo would be 1m short.")
+  expect shows(desk.press("py"), "Harbor fire 11:00 1h - Edna ! no one can")
+}
+
+test "a flagged story can be cut, or placed by moving its deadline" {
+  var desk = Driver(sample.desk())
+  expect shows(desk.press("lan\rRDee\r14-20\r"), "Mayor profile 17:00 4h - Edna ! no one can")
+  expect shows(desk.press("/mayor\rbbbb"), "Mayor profile 18:00 4h Dee Edna on time")
+  expect shows(desk.press("xy"), "Stories with a taker: 2 of 2.")
+}
+
+test "the last reporter can leave" {
+  var desk = Driver(sample.desk())
+  expect shows(desk.press("lcy\r"), "Cy is leaving. They have no stories.")
+  expect shows(desk.press("yl\ryl\ry"), "4 flagged") and desk.state.reporters.is_empty()
 }
