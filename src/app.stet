@@ -26,6 +26,9 @@ pub type App {
   pub dialog: Dialog? = none,
   // Why the last key did nothing.
   pub notice: Text = "",
+  // Goes up whenever the board may have changed.
+  pub readonly revision: Int = 0,
+  pub save_problem: Text? = none,
 }
 
 pub type Dialog = form(Form) | picker(Picker) | confirm_cut(Id<Story>)
@@ -106,6 +109,7 @@ pub fn App.perform(edit self, action: Action) {
     return
   }
 
+  @revision += 1
   if action.affects_plans() and edit @proposal is some(proposed) {
     proposed.refresh(@desk, @clock.now)
   }

@@ -35,8 +35,8 @@ pub type Board {
         and if story.reporter is some(reporter) { @reporters.has(reporter) }
     }
   }
-  // `reassign` is the only way to hand a story to a reporter.
-  claim every method except [reassign] {
+  // Apart from loading a saved board, `reassign` is the only way to hand a story to a reporter.
+  claim every method except [reassign, restore_reporter] {
     every id: Id<Story> {
       if @stories.get(id)?.reporter is some(reporter) {
         (old @stories).get(id)?.reporter == reporter
@@ -98,6 +98,13 @@ pub fn Board.set_editor(edit self, story: Id<Story>, editor: Id<Editor>) {
 }
 
 pub fn Board.remove_story(edit self, story: Id<Story>) { _ = @stories.remove(story) }
+
+// For loading a saved board, whose reporters may have fallen behind since they took their stories.
+pub fn Board.restore_reporter(edit self, story: Id<Story>, reporter: Id<Reporter>) {
+  require @stories.has(story) and @reporters.has(reporter)
+
+  @stories.at(story).reporter = reporter
+}
 
 pub fn Board.unassign(edit self, story: Id<Story>) {
   require @stories.has(story)

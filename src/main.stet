@@ -1,4 +1,4 @@
-// deskboard
+// deskboard [FOLDER]
 //
 // A news desk's board of stories, reporters and editors.
 import cli
@@ -9,26 +9,51 @@ import terminal
 import zone
 import extra/term_ui as ui
 import ./app { App }
-import ./board { Board }
 import ./capacity { Minute }
+import ./saved
+import ./store { Store }
 import ./times { WallClock }
 import ./view
 
-// Shows a news desk's stories, reporters and editors.
-data Options is cli.Cli {}
+// Shows a news desk's board, which is kept in FOLDER, or else in ./desk.
+data Options { folder: cli.File? }
+
+Options is cli.Cli { folder as "FOLDER" }
 
 // How long the program has to finish after a signal such as SIGTERM.
 const time_to_stop = 5s
+const retry_interval = 2s
+
+type Failure { message: LogLine }
+
+type State {
+  app: App,
+  store: Store,
+  // The app's revision at the last attempt to save it.
+  tried_revision: Int = 0,
+}
 
 fn current_minute() -> Minute {
   times.minute_of(Clock.now()) else panic("the computer's clock is between 1970 and 9999")
 }
 
+// Saves after each change. Deadlines won't wait for a full disk, so after a failure the board goes
+// on, and the save is tried again.
+fn autosave(edit state: State) {
+  is_retry = state.app.save_problem is not none and ui.every("retry", retry_interval)
+  if state.tried_revision == state.app.revision and not is_retry { return }
+
+  state.tried_revision = state.app.revision
+  state.app.save_problem = none
+  state.store.save(state.app.desk) catch e { state.app.save_problem = "{e}" }
+}
+
 // Takes over the terminal, runs the view until it ends, and then puts the terminal back.
-fn run_on_screen(edit app: App) -> ui.Ending {
+fn run_on_screen(edit state: State) -> ui.Ending {
   (ending, received) = terminal.full_screen(time_to_stop, screen => with ScreenIo = screen.io() {
-    ui.run(edit app, (edit draft, edit provider) => with ui.View = edit provider {
-      view.show(edit draft, current_minute())
+    ui.run(edit state, (edit draft, edit provider) => with ui.View = edit provider {
+      view.show(edit draft.app, current_minute())
+      autosave(edit draft)
     })
   })
 
@@ -37,12 +62,50 @@ fn run_on_screen(edit app: App) -> ui.Ending {
   ending
 }
 
+fn save_or_print(edit state: State) {
+  state.store.save(state.app.desk) catch e {
+    Console.print(saved.encode(state.app.desk))
+    fail Failure { message: "can't save the board, so it's printed above: {e}" }
+  }
+}
+
+fn run(folder: Path) -> ui.Ending {
+  local = zone.local(system.time_zone()) catch e { fail Failure { message: "{e}" } }
+  _lock = store.lock(folder) catch e {
+    if e.reason is :busy {
+      fail Failure { message: "this board is already open elsewhere" }
+    }
+
+    fail Failure { message: "can't open the board: {e}" }
+  }
+
+  (opened, desk) = store.open(folder) catch e {
+    fail Failure {
+      message: match e {
+        io.Error(problem) => "can't read the board: {problem}"
+        saved.Damaged(damage) => "board.json isn't a valid board: {damage.reason}"
+      },
+    }
+  }
+
+  var state = State {
+    app: App(desk, WallClock { zone: local, now: current_minute() }),
+    store: opened,
+  }
+
+  ending = run_on_screen(edit state) catch e {
+    save_or_print(edit state)
+    fail Failure { message: "can't use the terminal: {e}" }
+  }
+
+  save_or_print(edit state)
+  ending
+}
+
 fn main() -> u8 {
-  _ = cli.read<Options>("deskboard") catch e { return cli.report(e) }
-  local = zone.local(system.time_zone()) catch e { return io.report(1, "deskboard: {e}") }
-  var app = App(Board.new(), WallClock { zone: local, now: current_minute() })
-  ending = run_on_screen(edit app) catch e {
-    return io.report(1, "deskboard: can't use the terminal: {e}")
+  options = cli.read<Options>("deskboard") catch e { return cli.report(e) }
+  ending = run(options.folder?.path() else "desk") catch failure {
+    return io.report(1, "deskboard: {failure.message}")
   }
 
   match ending {

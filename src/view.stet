@@ -25,6 +25,7 @@ pub fn show(edit state: App, now: Minute) {
   })
 
   header(state)
+  if state.save_problem is some(problem) { ui.text("Not saved: {problem}", style: alarm) }
   story_panel(edit state)
   ui.row(height: :percent(30), () => {
     reporter_panel(edit state)

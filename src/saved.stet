@@ -1,0 +1,91 @@
+// The board as JSON. People go by name there, so that the file can be read and edited by hand.
+import json { Json }
+import unicode
+import ./board { Board, Brief, Editor, Name, Reporter }
+import ./capacity { Minute, Shift, Work }
+import ./times { minute_of, moment_of }
+
+data SavedBoard { editors: List<Name>, reporters: List<SavedReporter>, stories: List<SavedStory> }
+data SavedReporter { name: Name, starts: Moment, ends: Moment }
+
+data SavedStory {
+  title: Name,
+  deadline: Moment,
+  minutes: Work,
+  editor: Name,
+  reporter: Name? = none,
+  notes: Text = "",
+}
+
+SavedBoard is Json { is_saved = true }
+
+pub data Damaged { reason: Text }
+
+pub fn encode(desk: Board) -> Text {
+  editors = desk.editors.by_id.values.map(editor => editor.name)
+  reporters = desk.reporters.by_id.values.map(reporter => SavedReporter {
+    name: reporter.name,
+    starts: moment_of(reporter.shift.start),
+    ends: moment_of(reporter.shift.end),
+  })
+
+  stories = desk.stories.values.map(story => SavedStory {
+    title: story.brief.title,
+    deadline: moment_of(story.brief.deadline),
+    minutes: story.brief.work,
+    editor: desk.editors.at(story.editor).name,
+    reporter: story.reporter.map(id => desk.reporters.at(id).name),
+    notes: story.brief.notes,
+  })
+
+  json.pretty(json.encode(SavedBoard { editors, reporters, stories })) + "\n"
+}
+
+// The board is built by its own methods, so a file can't give it a story that names a stranger.
+pub fn decode(bytes: [u8]) -> Board {
+  saved = json.decode_saved<SavedBoard>(bytes) catch e { fail Damaged { reason: "{e}" } }
+  var desk = Board.new()
+  for name in saved.editors {
+    _ = desk.add_editor(Editor { name }) catch _ {
+      fail Damaged { reason: "two editors are called {name}" }
+    }
+  }
+
+  for reporter in saved.reporters { add_reporter(edit desk, reporter) }
+  for story in saved.stories { add_story(edit desk, story) }
+  desk
+}
+
+fn add_reporter(edit desk: Board, saved: SavedReporter) {
+  (start, end) = (read_minute(saved.starts), read_minute(saved.ends))
+  if end <= start {
+    fail Damaged { reason: "{saved.name}'s shift doesn't end after it starts" }
+  }
+
+  _ = desk.add_reporter(Reporter { name: saved.name, shift: Shift { start, end } }) catch _ {
+    fail Damaged { reason: "two reporters are called {saved.name}" }
+  }
+}
+
+fn add_story(edit desk: Board, saved: SavedStory) {
+  editor = desk.editors.find(unicode.name_key(saved.editor))
+    else fail Damaged { reason: "{saved.title} names {saved.editor}, who isn't an editor" }
+
+  brief = Brief {
+    title: saved.title,
+    deadline: read_minute(saved.deadline),
+    work: saved.minutes,
+    notes: saved.notes,
+  }
+
+  story = desk.add_story(brief, editor)
+  name = saved.reporter else return
+  reporter = desk.reporters.find(unicode.name_key(name))
+    else fail Damaged { reason: "{saved.title} names {name}, who isn't a reporter" }
+
+  desk.restore_reporter(story, reporter)
+}
+
+fn read_minute(moment: Moment) -> Minute {
+  minute_of(moment) else fail Damaged { reason: "the time {moment} is out of range" }
+}

@@ -1,0 +1,47 @@
+import ./sample { at }
+
+test "a board reads back, with its notes and a reporter who has fallen behind" {
+  var desk = sample.desk()
+  fire = sample.story(desk, "Harbor fire")
+  desk.set_brief(fire, Brief {
+    title: "Harbor fire",
+    deadline: at(8),
+    work: 600,
+    notes: "Call \"Zoë\"\n",
+  })
+
+  desk.unassign(sample.story(desk, "School strike"))
+
+  again = decode(encode(desk).bytes)
+  expect again.stories.values == desk.stories.values
+  expect again.reporters.by_id.values == desk.reporters.by_id.values
+  expect again.editors.by_id.values == desk.editors.by_id.values
+}
+
+test "any story reads back" (brief: Brief, name: Name, shift: Shift) {
+  var desk = Board.new()
+  story = desk.add_story(brief, desk.add_editor(Editor { name }))
+  desk.restore_reporter(story, desk.add_reporter(Reporter { name, shift }))
+  expect decode(encode(desk).bytes).stories.values == desk.stories.values
+}
+
+fn problem_after(before: Str, after: Str) -> Text {
+  _ = decode(encode(sample.desk()).replace(before, after).bytes) catch Damaged(damage) {
+    return damage.reason
+  }
+
+  "none"
+}
+
+test "a file that breaks a rule is refused, with the reason" {
+  expect problem_after(`"editor": "Edna"`, `"editor": "Max"`)
+    == "Harbor fire names Max, who isn't an editor"
+  expect problem_after(`"name": "Bo"`, `"name": "Max"`)
+    == "School strike names Bo, who isn't a reporter"
+  expect problem_after(`"Cy"`, `"ann"`) == "two reporters are called ann"
+  expect problem_after(`"Eli"`, `"Edna"`) == "two editors are called Edna"
+  expect problem_after("T17:", "T09:") == "Ann's shift doesn't end after it starts"
+  expect problem_after("2027", "1927").contains("out of range")
+  expect problem_after(`"minutes": 60`, `"minutes": 0`).contains("minutes")
+  expect problem_after(`"notes"`, `"remarks"`).contains("isn't known to this version")
+}

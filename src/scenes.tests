@@ -1,0 +1,53 @@
+// These tests run whole copies of the program on a simulated machine.
+import extra/tui
+import server/scenarios { HostProcess, becomes_true, start_command, wait }
+import ./main
+
+fn screen(running: HostProcess) -> Text {
+  var pane = tui.Pane.new(80, 24, 0)
+  _ = pane.push(running.terminal_output().bytes)
+  pane.frame(0).text()
+}
+
+// Types the keys, and waits for the screen to show the text.
+fn press(running: HostProcess, keys: Str, expected: Str) {
+  running.type_text(keys)
+  expect becomes_true(1s, () => screen(running).contains(expected))
+}
+
+test "a second copy is kept out, and a killed one has lost nothing" with scenarios {
+  scenarios.run(main.main, autostart: false, () => {
+    first = start_command("city", has_terminal: true)
+    press(first, "EEdna\r", "Edna")
+
+    second = start_command("city", has_terminal: true)
+    expect second.wait_for_exit(1s) == 1
+    expect "{second.stderr()}{second.terminal_output()}".contains("already open")
+
+    first.signal(:kill)
+    _ = first.wait_for_exit(1s)
+    press(start_command("city", has_terminal: true), "", "Edna")
+  })
+}
+
+test "whatever fails during a save, the board is the old one or the new one" with scenarios {
+  scenarios.run(main.main, autostart: false, () => {
+    first = start_command("", has_terminal: true)
+    press(first, "EEdna\r", "Edna")
+    first.type_text("q")
+    expect first.wait_for_exit(1s) == 0
+
+    code = simulate(() => {
+      second = start_command("", has_terminal: true)
+      wait(1s)
+      second.type_text("EEli\rq")
+      ended = second.wait_for_exit(1m)
+      second.signal(:kill)
+      ended
+    })
+
+    third = start_command("", has_terminal: true)
+    press(third, "", "Edna")
+    expect code != 0 or screen(third).contains("Eli")
+  })
+}
