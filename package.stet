@@ -2,7 +2,9 @@ stet 55 sha384:26ddffcae810c9e652173bd82c143449b901fbec22662ef3d37be99e9c436ea6b
 
 // All that this program may access. If its code needs more, stet check says what to add.
 limits src/main.stet
-  may run nothing
+  // The user's editor can be any program, and its draft is a temporary file.
+  may run anything
+  only src/notes may use user.any_editor
   may read /etc/localtime, /usr/share/zoneinfo
-  may edit $1, desk
+  may edit $1, desk, $TMPDIR, /dev/tty, /tmp
   only src/saved may use src/board.Board.restore_reporter

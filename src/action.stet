@@ -9,6 +9,7 @@ pub type Action =
   | draft_story(Brief)
   | add_story(Brief, Id<Editor>)
   | set_brief(Id<Story>, Brief)
+  | set_notes(Id<Story>, Text)
   // While a reporter is leaving, these two change the proposal and not the board.
   | assign(Id<Story>, Id<Reporter>)
   | unassign(Id<Story>)

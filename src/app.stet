@@ -128,6 +128,8 @@ fn App.apply(edit self, action: Action) {
       @select(story)
     }
     :set_brief(story, brief) => @desk.set_brief(story, brief)
+    :set_notes(story, notes) =>
+      @desk.set_brief(story, Brief { ..@desk.stories.at(story).brief, notes })
     :assign(story, taker) => @set_reporter(story, taker)
     :unassign(story) => @set_reporter(story, none)
     :set_editor(story, editor) => @desk.set_editor(story, editor)

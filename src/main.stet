@@ -10,6 +10,7 @@ import zone
 import extra/term_ui as ui
 import ./app { App }
 import ./capacity { Minute }
+import ./notes
 import ./saved
 import ./store { Store }
 import ./times { WallClock }
@@ -51,10 +52,14 @@ fn autosave(edit state: State) {
 // Takes over the terminal, runs the view until it ends, and then puts the terminal back.
 fn run_on_screen(edit state: State) -> ui.Ending {
   (ending, received) = terminal.full_screen(time_to_stop, screen => with ScreenIo = screen.io() {
-    ui.run(edit state, (edit draft, edit provider) => with ui.View = edit provider {
-      view.show(edit draft.app, current_minute())
-      autosave(edit draft)
-    })
+    ui.run_with_hand_over(
+      edit state,
+      (edit draft, edit provider) => with ui.View = edit provider {
+        view.show(edit draft.app, current_minute())
+        autosave(edit draft)
+      },
+      on_hand_over: (edit current) => notes.edit_selected(edit current.app, screen),
+    )
   })
 
   // If a signal stopped the program, it exits by that signal once main has returned.

@@ -9,7 +9,7 @@ import ./dialogs
 import ./form
 import ./picker
 import ./proposal { Proposal }
-import ./tables { alarm }
+import ./tables { alarm, muted }
 
 const bump_minutes = 15
 
@@ -79,7 +79,9 @@ fn story_panel(edit state: App) {
   ui.panel(title, height: :fill, () => {
     if state.proposal is some(proposed) { proposal_summary(state, proposed) }
     tables.stories(edit state)
-    if state.selected_story() is some(story) { story_keys(edit state, story) }
+    story = state.selected_story() else return
+    notes_line(state.desk.stories.at(story).brief.notes)
+    story_keys(edit state, story)
   })
 }
 
@@ -99,6 +101,11 @@ fn proposal_summary(state: App, proposed: Proposal) {
   }
 
   ui.text("{name} is leaving. {outcome}.{caveat}", style: Style { color: :yellow, bold: true })
+}
+
+fn notes_line(notes: Str) {
+  first = notes.lines().first_where(line => not line.is_blank()) else return
+  ui.label("Notes: {first}", style: muted)
 }
 
 fn story_keys(edit state: App, story: Id<Story>) {
@@ -133,6 +140,7 @@ fn story_keys(edit state: App, story: Id<Story>) {
     state.dialog = :form(form.change_title(story, brief))
   }
 
+  if ui.is_pressed(:char('o'), help: "notes") or ui.is_pressed(:enter) { ui.hand_over() }
   if ui.is_pressed(:char('x'), help: "cut") { state.dialog = :confirm_cut(story) }
 }
 

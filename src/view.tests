@@ -149,3 +149,14 @@ test "the last reporter can leave" {
   expect shows(desk.press("lcy\r"), "Cy is leaving. They have no stories.")
   expect shows(desk.press("yl\ryl\ry"), "4 flagged") and desk.state.reporters.is_empty()
 }
+
+test "o asks for the terminal, and the first line of the selected story's notes is shown" {
+  var desk = Driver(sample.desk())
+  _ = desk.press("o")
+  expect desk.session.take_hand_over()
+
+  desk.state.perform(
+    :set_notes(sample.story(desk.state.desk, "Harbor fire"), "\nPier 4\nAsk the chief\n")
+  )
+  expect shows(desk.press(""), "Notes: Pier 4") and not shows(desk.press(down), "Notes:")
+}

@@ -1,0 +1,50 @@
+"""Runs the built program, $PROGRAM, on a pseudo-terminal."""
+import fcntl
+import json
+import os
+import pty
+import select
+import struct
+import subprocess
+import termios
+import time
+
+
+class Board:
+    def __init__(self, **settings):
+        self.keyboard, terminal = pty.openpty()
+        fcntl.ioctl(terminal, termios.TIOCSWINSZ, struct.pack("4H", 24, 100, 0, 0))
+        inherited = {k: v for k, v in os.environ.items() if k not in ("VISUAL", "EDITOR")}
+        self.program = subprocess.Popen(
+            [os.environ["PROGRAM"]],
+            stdin=terminal,
+            stdout=terminal,
+            env={**inherited, "TMPDIR": os.getcwd(), **settings},
+            start_new_session=True,
+            preexec_fn=lambda: fcntl.ioctl(0, termios.TIOCSCTTY, 0),
+        )
+        os.close(terminal)
+        self.press("", "News desk")
+
+    def press(self, keys, expected):
+        """Types the keys, and waits for the program to draw the text."""
+        os.write(self.keyboard, keys.encode())
+        output, limit = b"", time.monotonic() + 30
+        while expected.encode() not in output:
+            if not select.select([self.keyboard], [], [], max(0, limit - time.monotonic()))[0]:
+                self.program.kill()
+                raise AssertionError(f"it didn't show {expected!r}, but {output[-3000:]!r}")
+            output += os.read(self.keyboard, 65536)
+
+    def quit(self):
+        """Quits, and returns what was saved."""
+        os.write(self.keyboard, b"q")
+        try:
+            while os.read(self.keyboard, 65536):
+                pass
+        except OSError:
+            pass  # On Linux, this is how a read says that the program has closed the terminal.
+
+        assert self.program.wait() == 0
+        with open("desk/board.json") as file:
+            return json.load(file)
