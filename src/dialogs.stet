@@ -35,7 +35,7 @@ fn framed(title: Str, content: fn() -> Action?) -> Answer {
   var answer = Answer.waiting
   ui.dialog(title, title, width: width, () => {
     if content() is some(chosen) { answer = :chosen(chosen) }
-    if ui.is_pressed(:escape, help: "cancel") { answer = :canceled }
+    if ui.is_pressed(:escape) { answer = :canceled }
   })
 
   answer
@@ -112,6 +112,6 @@ fn pick(edit choices: Picker) -> Answer {
 fn confirm_cut(story: Id<Story>, title: Str) -> Answer {
   framed("Cut or filed?", () => {
     ui.text("Take {title} off the board? Its notes go with it.")
-    if ui.is_pressed(:char('y'), help: "take it off") { some(:remove_story(story)) } else { none }
+    if ui.is_pressed(:char('y')) { some(:remove_story(story)) } else { none }
   })
 }

@@ -7,6 +7,7 @@ import ./board { Story }
 import ./capacity { Minute }
 import ./dialogs
 import ./form
+import ./help
 import ./picker
 import ./proposal { Proposal }
 import ./tables { alarm, muted }
@@ -33,35 +34,35 @@ pub fn show(edit state: App, now: Minute) {
   })
 
   if state.proposal is none { board_keys(edit state) } else { proposal_keys(edit state) }
-  if ui.is_pressed(:char('R'), help: "add reporter") { state.dialog = :form(form.new_reporter()) }
-  if ui.is_pressed(:char('E'), help: "add editor") { state.dialog = :form(form.new_editor()) }
-  if ui.is_pressed(:char('/'), help: "find") {
+  if ui.is_pressed(:char('R')) { state.dialog = :form(form.new_reporter()) }
+  if ui.is_pressed(:char('E')) { state.dialog = :form(form.new_editor()) }
+  if ui.is_pressed(:char('/')) {
     state.dialog = :picker(picker.of_stories(state))
     ui.focus("stories")
   }
 
-  if ui.is_pressed(:char('q'), help: "quit") { ui.quit() }
+  if ui.is_pressed(:char('q')) { ui.quit() }
   if not state.notice.is_empty() { ui.text(state.notice, style: alarm) }
-  ui.key_help()
+  help.show(state)
   dialogs.show(edit state)
 }
 
 fn board_keys(edit state: App) {
-  if ui.is_pressed(:char('n'), help: "new story") {
+  if ui.is_pressed(:char('n')) {
     state.begin_story()
     ui.focus("stories")
   }
 
-  if ui.is_pressed(:char('l'), help: "reporter leaves") {
+  if ui.is_pressed(:char('l')) {
     state.dialog = :picker(picker.of_leavers(state))
     ui.focus("stories")
   }
 }
 
 fn proposal_keys(edit state: App) {
-  if ui.is_pressed(:char('y'), help: "accept") { state.perform(:accept_proposal) }
-  if ui.is_pressed(:char('p'), help: "propose again") { state.perform(:propose_again) }
-  if ui.is_pressed(:escape, help: "cancel") { state.perform(:cancel_departure) }
+  if ui.is_pressed(:char('y')) { state.perform(:accept_proposal) }
+  if ui.is_pressed(:char('p')) { state.perform(:propose_again) }
+  if ui.is_pressed(:escape) { state.perform(:cancel_departure) }
 }
 
 fn header(state: App) {
@@ -110,45 +111,35 @@ fn notes_line(notes: Str) {
 
 fn story_keys(edit state: App, story: Id<Story>) {
   brief = state.desk.stories.at(story).brief
-  if ui.is_pressed(:char('a'), help: "assign") {
-    state.dialog = :picker(picker.of_takers(state, story))
-  }
+  if ui.is_pressed(:char('a')) { state.dialog = :picker(picker.of_takers(state, story)) }
 
-  if ui.is_pressed(:char('u'), help: "unassign") { state.perform(:unassign(story)) }
-  if ui.is_pressed(:char('e'), help: "editor") {
+  if ui.is_pressed(:char('u')) { state.perform(:unassign(story)) }
+  if ui.is_pressed(:char('e')) {
     state.dialog =
       :picker(picker.of_editors(state, brief.title, editor => :set_editor(story, editor)))
   }
 
-  if ui.is_pressed(:char('b'), help: "bump {bump_minutes}m") {
-    state.perform(:bump(story, bump_minutes))
-  }
+  if ui.is_pressed(:char('b')) { state.perform(:bump(story, bump_minutes)) }
 
-  if ui.is_pressed(:char('B'), help: "back {bump_minutes}m") {
-    state.perform(:bump(story, -bump_minutes))
-  }
+  if ui.is_pressed(:char('B')) { state.perform(:bump(story, -bump_minutes)) }
 
-  if ui.is_pressed(:char('d'), help: "deadline") {
+  if ui.is_pressed(:char('d')) {
     state.dialog = :form(form.change_deadline(story, brief, state.clock))
   }
 
-  if ui.is_pressed(:char('h'), help: "hours") {
-    state.dialog = :form(form.change_hours(story, brief))
-  }
+  if ui.is_pressed(:char('h')) { state.dialog = :form(form.change_hours(story, brief)) }
 
-  if ui.is_pressed(:char('t'), help: "title") {
-    state.dialog = :form(form.change_title(story, brief))
-  }
+  if ui.is_pressed(:char('t')) { state.dialog = :form(form.change_title(story, brief)) }
 
-  if ui.is_pressed(:char('o'), help: "notes") or ui.is_pressed(:enter) { ui.hand_over() }
-  if ui.is_pressed(:char('x'), help: "cut") { state.dialog = :confirm_cut(story) }
+  if ui.is_pressed(:char('o')) or ui.is_pressed(:enter) { ui.hand_over() }
+  if ui.is_pressed(:char('x')) { state.dialog = :confirm_cut(story) }
 }
 
 fn reporter_panel(edit state: App) {
-  ui.panel("Reporters", width: :weighted(2), () => {
+  ui.panel("Reporters (Tab)", width: :weighted(2), () => {
     tables.reporters(edit state)
     id = state.reporters.get(state.reporter_row) else return
-    if ui.is_pressed(:char('s'), help: "shift") {
+    if ui.is_pressed(:char('s')) {
       state.dialog = :form(form.change_shift(id, state.desk.reporters.at(id), state.clock))
     }
   })
@@ -158,6 +149,6 @@ fn editor_panel(edit state: App) {
   ui.panel("Editors", width: :fill, () => {
     tables.editors(edit state)
     row = state.editors.get(state.editor_row) else return
-    if ui.is_pressed(:char('x'), help: "remove") { state.perform(:remove_editor(row.editor)) }
+    if ui.is_pressed(:char('x')) { state.perform(:remove_editor(row.editor)) }
   })
 }

@@ -160,3 +160,11 @@ test "o asks for the terminal, and the first line of the selected story's notes 
   )
   expect shows(desk.press(""), "Notes: Pier 4") and not shows(desk.press(down), "Notes:")
 }
+
+test "the keys that are listed follow the focus, and fit in 80 columns" {
+  var desk = Driver(sample.desk())
+  expect shows(desk.press(""), "o notes x cut") and shows(desk.press(""), "/ find q quit")
+  expect shows(desk.press("\t"), "s change shift") and shows(desk.press("\t"), "x remove")
+  expect shows(desk.press("lan\r"), "y accept") and shows(desk.press(""), "/ find q quit")
+  expect shows(desk.press("x"), "y take it off")
+}
