@@ -168,3 +168,9 @@ test "the keys that are listed follow the focus, and fit in 80 columns" {
   expect shows(desk.press("lan\r"), "y accept") and shows(desk.press(""), "/ find q quit")
   expect shows(desk.press("x"), "y take it off")
 }
+
+test "a deadline can't be bumped off the calendar" {
+  var desk = Driver(sample.desk())
+  expect shows(desk.press("d9999-12-30 23:50\rb"), "Refused: the deadline can't move that far.")
+  expect shows(desk.press("d1970-01-01 0:10\rB"), "Refused: the deadline can't move that far.")
+}
