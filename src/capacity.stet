@@ -48,11 +48,6 @@ pub proof fn nobody_files_late(shift: Shift, jobs: [Job], now: Minute, at: Size)
 
   spec finished = max(now, shift.start) + jobs[..at + 1].sum(job => job.work)
   claim finished <= jobs[at].deadline and finished <= shift.end
-
-  spec deadline = jobs[at].deadline
-  prove jobs == jobs[..at + 1] + jobs[at + 1..]
-  prove work_due_by(jobs[..at + 1], deadline) == jobs[..at + 1].sum(job => job.work)
-  prove work_due_by(jobs[at + 1..], deadline) >= 0
 }
 
 fn total_due(jobs: [Job], deadline: Minute) -> Int {
@@ -127,9 +122,4 @@ proof fn adding_a_job(shift: Shift, jobs: [Job], now: Minute, added: Job) {
       spare(shift, jobs, now, job.deadline)
         >= if job.deadline >= added.deadline { added.work } else { 0 }
     })
-
-  prove every deadline: Int {
-    work_due_by(jobs + [added], deadline)
-      == work_due_by(jobs, deadline) + if added.deadline <= deadline { added.work } else { 0 }
-  }
 }
