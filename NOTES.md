@@ -20,3 +20,26 @@
 5. When a reporter leaves, no story is lost, and nobody else's story moves.
 6. A story with no reporter is flagged if nobody can take it in time, and not if somebody can.
 7. Closing the board doesn't lose the desk's work.
+
+## Other rules
+- "Now" is the minute that the clock shows, so at 10:00:59 there are still 60 minutes until 11:00.
+- A time with no date is the next time that the local clock shows it, so 9:00 typed at 10:00 is
+  tomorrow. A shift is the next such one to end. The form shows how it's reading either.
+- A part of a minute in an estimate counts as a whole one. Dates run from 1970 to 9999.
+- Two reporters can't share a name, whatever its case, and nor can two editors. Titles may repeat.
+- A proposal moves only the leaver's stories, and counts stories, not their hours, in placing as
+  many as it can. It tries whoever has the most time first.
+- If there are too many ways to try, the proposal says so. Even then, no story that it leaves over
+  could be added to it.
+- A proposal may be accepted with stories that have no taker. They stay, with no reporter.
+- An adjustment may overload someone, but the proposal can't be accepted until it fits. It's judged
+  at the minute that it's accepted, and isn't made again just because time has passed.
+- While a proposal is open, a cut, a new deadline or any other edit takes effect at once, and stays
+  if the departure is canceled. The proposal is then made again, unless it has been adjusted.
+- A proposal that hasn't been accepted is dropped when the board closes.
+- A reporter whose shift is over stays on the board, with no capacity, until they leave by `l`.
+- Only one copy of the program can have a board open. Edit board.json by hand only while none has.
+- A board.json that can't be read, or that breaks a rule, is left alone, and the program exits with 1.
+- A save that fails is shown and tried again. If it still fails at the end, the board is printed.
+- If the user's editor fails after saving, the notes don't change, and the board says where the
+  draft is.
