@@ -9,6 +9,7 @@ import terminal
 import zone
 import extra/term_ui as ui
 import ./app { App }
+import ./board { Board }
 import ./capacity { Minute }
 import ./notes
 import ./saved
@@ -49,15 +50,27 @@ fn autosave(edit state: State) {
   state.store.save(state.app.desk) catch e { state.app.save_problem = "{e}" }
 }
 
+// Draws the board, and handles a key if there is one.
+fn run_pass(edit state: State) {
+  // The flags and any reassignment are judged at the minute that the clock shows in this pass.
+  claim before view.show(_, now) {
+    last Clock.now returned time and times.minute_of(time) == now
+  }
+
+  claim before Board.reassign(_, _, now) {
+    last Clock.now returned time and times.minute_of(time) == now
+  }
+
+  view.show(edit state.app, current_minute())
+  autosave(edit state)
+}
+
 // Takes over the terminal, runs the view until it ends, and then puts the terminal back.
 fn run_on_screen(edit state: State) -> ui.Ending {
   (ending, received) = terminal.full_screen(time_to_stop, screen => with ScreenIo = screen.io() {
     ui.run_with_hand_over(
       edit state,
-      (edit draft, edit provider) => with ui.View = edit provider {
-        view.show(edit draft.app, current_minute())
-        autosave(edit draft)
-      },
+      (edit draft, edit provider) => with ui.View = edit provider { run_pass(edit draft) },
       on_hand_over: (edit current) => notes.edit_selected(edit current.app, screen),
     )
   })

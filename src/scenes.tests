@@ -51,3 +51,18 @@ test "whatever fails during a save, the board is the old one or the new one" wit
     expect code != 0 or screen(third).contains("Eli")
   })
 }
+
+// The scene's clock starts just after 09:00, so Ann has exactly the hour that the story needs.
+test "the board keeps time while it's open, and judges a reassignment by it" with scenarios {
+  scenarios.run(main.main, autostart: false, () => {
+    running = start_command("", has_terminal: true)
+    press(running, "EEdna\rRAnn\r9-17\rnFire\r10:00\r1\r\r", "open")
+    press(running, "a", "1h free")
+
+    // No key is pressed here, so it takes the board's own timer to notice.
+    wait(1m)
+    press(running, "", "1 Mar 09:01")
+    press(running, "", "1 flagged")
+    press(running, "\r", "Refused: Ann would be 1m short.")
+  })
+}

@@ -4,7 +4,11 @@ import zone { LocalTime, Zone }
 import ./capacity { Minute, Shift, Work }
 
 // Returns the minute that a clock shows at this moment.
-pub fn minute_of(moment: Moment) -> Minute? { Minute.of(moment.ms().floor_div(60_000)) }
+pub fn minute_of(moment: Moment) -> Minute? {
+  claim if result is some(minute) { minute * 60_000 <= moment.ms() < (minute + 1) * 60_000 }
+
+  Minute.of(moment.ms().floor_div(60_000))
+}
 
 pub fn moment_of(minute: Minute) -> Moment { Moment.from_ms(minute * 60_000) }
 
