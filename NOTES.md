@@ -43,3 +43,5 @@
 - A save that fails is shown and tried again. If it still fails at the end, the board is printed.
 - If the user's editor fails after saving, the notes don't change, and the board says where the
   draft is.
+- If the board is stopped by a signal or a closed terminal while notes are open, the story gets what
+  was last saved in the editor. That holds too if the editor failed less than half a second before.

@@ -33,6 +33,8 @@ type State {
   store: Store,
   // The app's revision at the last attempt to save it.
   tried_revision: Int = 0,
+  // The file of any notes that were being edited when the program was told to stop.
+  rescued_draft: Path? = none,
 }
 
 fn current_minute() -> Minute {
@@ -71,7 +73,9 @@ fn run_on_screen(edit state: State) -> ui.Ending {
     ui.run_with_hand_over(
       edit state,
       (edit draft, edit provider) => with ui.View = edit provider { run_pass(edit draft) },
-      on_hand_over: (edit current) => notes.edit_selected(edit current.app, screen),
+      on_hand_over: (edit current) => {
+        current.rescued_draft = notes.edit_selected(edit current.app, screen)
+      },
     )
   })
 
@@ -84,6 +88,11 @@ fn save_or_print(edit state: State) {
   state.store.save(state.app.desk) catch e {
     Console.print(saved.encode(state.app.desk))
     fail Failure { message: "can't save the board, so it's printed above: {e}" }
+  }
+
+  // The notes are safe now, so a draft that can't be removed is only litter.
+  if state.rescued_draft is some(draft) {
+    io.remove(draft) catch _ {}
   }
 }
 

@@ -1,23 +1,47 @@
 // Opens a story's notes in the user's own editor.
+import idmap { Id }
 import io
+import tasks
 import terminal
 import user
 import ./app { App }
+import ./board { Story }
 
-pub fn edit_selected(edit state: App, screen: terminal.Screen) {
+// A hangup or a shutdown may end the editor just before it reaches the board.
+const signal_lag = 500ms
+
+// If the board is told to stop meanwhile, the story gets what was last saved in the editor. This
+// then returns the draft's file, which has to stay until the board has been saved.
+pub fn edit_selected(edit state: App, screen: terminal.Screen) -> Path? {
   story = state.selected_story() else panic("notes are opened only for a selected story")
   notes = state.desk.stories.at(story).brief.notes
   folder = io.temp_folder()
   edited = screen.release_while(() => user.any_editor(notes, folder, ".md")) catch e {
     state.notice = "Can't open the notes: {e}"
-    return
+    return none
   }
 
   match edited {
     :saved(text) => state.perform(:set_notes(story, text))
     :no_editor => state.notice = "To open notes, set VISUAL or EDITOR and start the board again."
     :failed(_) => state.notice = "Your editor failed, so the notes are as they were."
-    :draft_left(path, _) =>
+    :draft_left(path, _) => {
+      if is_stopping() { return rescue(edit state, story, path) }
       state.notice = "Your editor failed. What you wrote is in {path.display()}"
+    }
   }
+
+  none
+}
+
+fn is_stopping() -> Bool { tasks.sleep(signal_lag) is not :woke }
+
+fn rescue(edit state: App, story: Id<Story>, draft: Path) -> Path? {
+  bytes = as_cleanup(() => io.read(draft)) catch e {
+    Log.line("deskboard: your notes weren't saved, since their draft can't be read: {e}")
+    return none
+  }
+
+  state.perform(:set_notes(story, bytes.utf8_lossy()))
+  draft
 }

@@ -39,12 +39,22 @@ class Board:
     def quit(self):
         """Quits, and returns what was saved."""
         os.write(self.keyboard, b"q")
-        try:
-            while os.read(self.keyboard, 65536):
-                pass
-        except OSError:
-            pass  # On Linux, this is how a read says that the program has closed the terminal.
+        self.wait_for_end(0)
+        return saved_board()
 
-        assert self.program.wait() == 0
-        with open("desk/board.json") as file:
-            return json.load(file)
+    def wait_for_end(self, status):
+        """Waits for the program to end with this status, and returns the last that it printed."""
+        output = b""
+        try:
+            while chunk := os.read(self.keyboard, 65536):
+                output += chunk
+        except OSError:
+            pass  # On Linux, this is how a read says that the terminal has been closed.
+
+        assert self.program.wait(30) == status, output[-3000:]
+        return output
+
+
+def saved_board():
+    with open("desk/board.json") as file:
+        return json.load(file)
