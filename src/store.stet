@@ -5,8 +5,9 @@ import ./saved
 
 pub type Store {
   folder: Path,
-  // The board as it was last loaded or saved.
-  contents: Text,
+  // The board as it was last loaded or saved. A save that fails may still have replaced the file,
+  // so this is none after one.
+  contents: Text?,
 }
 
 // Keeps out other runs, which would overwrite this one's changes, until the result is dropped.
@@ -32,6 +33,8 @@ fn load(folder: Path) -> Board {
 pub fn Store.save(edit self, desk: Board) {
   contents = saved.encode(desk)
   if contents == @contents { return }
+
+  @contents = none
   io.save("{@folder}/board.json", contents)
   @contents = contents
 }
