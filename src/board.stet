@@ -48,7 +48,27 @@ pub fn Board.new() -> Board {
   Board { editors: NamedIdMap.new(), reporters: NamedIdMap.new(), stories: IdMap.new() }
 }
 
+// This id now finds this value, or none, and every other id finds what it did before.
+pub spec fn differs_only_at<T>(before: IdMap<T>, after: IdMap<T>, id: Id<T>, value: T?) -> Bool {
+  every other: Id<T> {
+    identical(after.get(other), if other == id { value } else { before.get(other) })
+  }
+}
+
+pub spec fn changes_only_story(before: Board, after: Board, id: Id<Story>, story: Story?) -> Bool {
+  differs_only_at(before.stories, after.stories, id, story)
+    and identical(after.reporters, before.reporters)
+    and identical(after.editors, before.editors)
+}
+
 pub fn Board.add_editor(edit self, take editor: Editor) -> Id<Editor> {
+  claim identical(@stories, old @stories) and identical(@reporters, old @reporters)
+  claim if fails { identical(self, old self) }
+  claim if succeeds {
+    not (old @editors).has(result)
+      and differs_only_at(old @editors.by_id, @editors.by_id, result, old editor)
+  }
+
   @editors.add(unicode.name_key(editor.name), editor) else fail NameTaken {}
 }
 
@@ -61,7 +81,11 @@ pub fn Board.stories_edited_by(self, editor: Id<Editor>) -> List<Id<Story>> {
 pub fn Board.remove_editor(edit self, editor: Id<Editor>) {
   claim succeeds == every id: Id<Story> { (old @stories).get(id)?.editor != editor }
   claim if succeeds { not @editors.has(editor) } else { identical(self, old self) }
-  claim identical(@stories, old @stories)
+  claim if succeeds {
+    differs_only_at(old @editors.by_id, @editors.by_id, editor, none)
+  }
+
+  claim identical(@stories, old @stories) and identical(@reporters, old @reporters)
 
   edited = @stories_edited_by(editor)
   if not edited.is_empty() { fail EditorInUse { story_count: edited.size } }
@@ -69,11 +93,23 @@ pub fn Board.remove_editor(edit self, editor: Id<Editor>) {
 }
 
 pub fn Board.add_reporter(edit self, take reporter: Reporter) -> Id<Reporter> {
+  claim identical(@stories, old @stories) and identical(@editors, old @editors)
+  claim if fails { identical(self, old self) }
+  claim if succeeds {
+    not (old @reporters).has(result)
+      and differs_only_at(old @reporters.by_id, @reporters.by_id, result, old reporter)
+  }
+
   @reporters.add(unicode.name_key(reporter.name), reporter) else fail NameTaken {}
 }
 
 pub fn Board.set_shift(edit self, reporter: Id<Reporter>, shift: Shift) {
   require @reporters.has(reporter)
+  claim identical(@stories, old @stories) and identical(@editors, old @editors)
+  claim differs_only_at(old @reporters.by_id, @reporters.by_id, reporter, Reporter {
+    ..(old @reporters).at(reporter),
+    shift,
+  })
 
   @reporters.at(reporter).shift = shift
 }
@@ -81,33 +117,49 @@ pub fn Board.set_shift(edit self, reporter: Id<Reporter>, shift: Shift) {
 // A story begins with no reporter.
 pub fn Board.add_story(edit self, take brief: Brief, editor: Id<Editor>) -> Id<Story> {
   require @editors.has(editor)
+  claim not (old @stories).has(result)
+  claim changes_only_story(old self, self, result, Story { brief: old brief, editor })
 
   @stories.add(Story { brief, editor })
 }
 
 pub fn Board.set_brief(edit self, story: Id<Story>, take brief: Brief) {
   require @stories.has(story)
+  claim changes_only_story(old self, self, story, Story {
+    ..(old @stories).at(story),
+    brief: old brief,
+  })
 
   @stories.at(story).brief = brief
 }
 
 pub fn Board.set_editor(edit self, story: Id<Story>, editor: Id<Editor>) {
   require @stories.has(story) and @editors.has(editor)
+  claim changes_only_story(old self, self, story, Story { ..(old @stories).at(story), editor })
 
   @stories.at(story).editor = editor
 }
 
-pub fn Board.remove_story(edit self, story: Id<Story>) { _ = @stories.remove(story) }
+pub fn Board.remove_story(edit self, story: Id<Story>) {
+  claim changes_only_story(old self, self, story, none)
+
+  _ = @stories.remove(story)
+}
 
 // For loading a saved board, whose reporters may have fallen behind since they took their stories.
 pub fn Board.restore_reporter(edit self, story: Id<Story>, reporter: Id<Reporter>) {
   require @stories.has(story) and @reporters.has(reporter)
+  claim changes_only_story(old self, self, story, Story { ..(old @stories).at(story), reporter })
 
   @stories.at(story).reporter = reporter
 }
 
 pub fn Board.unassign(edit self, story: Id<Story>) {
   require @stories.has(story)
+  claim changes_only_story(old self, self, story, Story {
+    ..(old @stories).at(story),
+    reporter: none,
+  })
 
   @stories.at(story).reporter = none
 }
@@ -155,6 +207,8 @@ pub fn Board.reassign(edit self, change: Reassignment, now: Minute) {
       )
     }
   }
+
+  claim identical(@editors, old @editors)
 
   // A departure loses no story, and doesn't touch a story that was someone else's.
   claim every id: Id<Story> {
