@@ -1,14 +1,19 @@
 // What a key, a picker or a form can ask for.
 import idmap { Id }
-import ./board { Brief, Editor, Reporter, Story }
-import ./capacity { Shift }
+import ./board {
+  Board, Brief, Editor, Name, Reassignment, Reporter, Story, changes_only_editor,
+  changes_only_reporter, changes_only_story, is_reassigned,
+}
+import ./capacity { Minute, Shift, Work }
 
 pub type Action =
   | go_to(Id<Story>)
   // Asks who will edit a new story, since it can't be added without an editor.
   | draft_story(Brief)
   | add_story(Brief, Id<Editor>)
-  | set_brief(Id<Story>, Brief)
+  | set_title(Id<Story>, Name)
+  | set_deadline(Id<Story>, Minute)
+  | set_work(Id<Story>, Work)
   | set_notes(Id<Story>, Text)
   // While a reporter is leaving, these two change the proposal and not the board.
   | assign(Id<Story>, Id<Reporter>)
@@ -28,5 +33,78 @@ pub type Action =
 
 // Returns whether this can change who has time for what.
 pub fn Action.affects_plans(self) -> Bool {
-  self is :set_brief(_, _) | :bump(_, _) | :remove_story(_) | :add_reporter(_) | :set_shift(_, _)
+  self is :set_title(_, _)
+    | :set_deadline(_, _)
+    | :set_work(_, _)
+    | :bump(_, _)
+    | :remove_story(_)
+    | :add_reporter(_)
+    | :set_shift(_, _)
+}
+
+// Says whether the board changed just as this action asks, and in no other way.
+pub spec fn Action.is_carried_out(
+  self,
+  before: Board,
+  after: Board,
+  proposed: Reassignment?,
+) -> Bool {
+  match self {
+    :add_story(brief, editor) => any id: Id<Story> {
+      not before.stories.has(id) and changes_only_story(before, after, id, Story { brief, editor })
+    }
+    :set_title(id, title) => before.stories.get(id) is some(was)
+      and changes_only_story(before, after, id, Story {
+        ..was,
+        brief: Brief { ..was.brief, title },
+      })
+    :set_deadline(id, deadline) => before.stories.get(id) is some(was)
+      and changes_only_story(before, after, id, Story {
+        ..was,
+        brief: Brief { ..was.brief, deadline },
+      })
+    :set_work(id, work) => before.stories.get(id) is some(was)
+      and changes_only_story(before, after, id, Story { ..was, brief: Brief { ..was.brief, work } })
+    :set_notes(id, notes) => before.stories.get(id) is some(was)
+      and changes_only_story(before, after, id, Story {
+        ..was,
+        brief: Brief { ..was.brief, notes },
+      })
+    :bump(id, minutes) => before.stories.get(id) is some(was)
+      and Minute.of(was.brief.deadline + minutes) is some(deadline)
+      and changes_only_story(before, after, id, Story {
+        ..was,
+        brief: Brief { ..was.brief, deadline },
+      })
+    :set_editor(id, editor) => before.stories.get(id) is some(was)
+      and changes_only_story(before, after, id, Story { ..was, editor })
+    :assign(_, _) | :unassign(_) if proposed is not none => identical(after, before)
+    :assign(id, reporter) => before.stories.get(id) is some(was)
+      and changes_only_story(before, after, id, Story { ..was, reporter })
+    :unassign(id) => before.stories.get(id) is some(was)
+      and changes_only_story(before, after, id, Story { ..was, reporter: none })
+    :remove_story(id) => changes_only_story(before, after, id, none)
+    :add_reporter(reporter) => any id: Id<Reporter> {
+      not before.reporters.has(id) and changes_only_reporter(before, after, id, reporter)
+    }
+    :set_shift(id, shift) => before.reporters.get(id) is some(was)
+      and changes_only_reporter(before, after, id, Reporter { ..was, shift })
+    :add_editor(editor) => any id: Id<Editor> {
+      not before.editors.has(id) and changes_only_editor(before, after, id, editor)
+    }
+    :remove_editor(id) => changes_only_editor(before, after, id, none)
+    :accept_proposal => proposed is some(change) and is_reassigned(before, after, change)
+    :go_to(_) | :draft_story(_) | :begin_departure(_) | :propose_again | :cancel_departure =>
+      identical(after, before)
+  }
+}
+
+// Says whether the board may turn this action down. It never refuses any other.
+pub spec fn Action.may_be_refused(self) -> Bool {
+  self is :assign(_, _)
+    | :accept_proposal
+    | :bump(_, _)
+    | :add_reporter(_)
+    | :add_editor(_)
+    | :remove_editor(_)
 }

@@ -92,6 +92,13 @@ data OffTheCalendar {}
 
 // If the action is refused, the notice says why, and its dialog stays open for another try.
 pub fn App.perform(edit self, action: Action) {
+  // The board changes just as was asked, or else not at all. Any change is then due to be saved.
+  claim if @revision != old @revision {
+    action.is_carried_out(old @desk, @desk, (old @proposal)?.reassignment())
+  } else {
+    action.may_be_refused() and identical(@desk, old @desk)
+  }
+
   before = @dialog.take()
   @apply(action) catch e {
     @dialog = before
@@ -118,6 +125,12 @@ pub fn App.perform(edit self, action: Action) {
 }
 
 fn App.apply(edit self, action: Action) {
+  claim if succeeds {
+    action.is_carried_out(old @desk, @desk, (old @proposal)?.reassignment())
+  } else {
+    action.may_be_refused() and identical(@desk, old @desk)
+  }
+
   match action {
     :go_to(story) => @select(story)
     :draft_story(brief) =>
@@ -127,16 +140,16 @@ fn App.apply(edit self, action: Action) {
       @refresh()
       @select(story)
     }
-    :set_brief(story, brief) => @desk.set_brief(story, brief)
-    :set_notes(story, notes) =>
-      @desk.set_brief(story, Brief { ..@desk.stories.at(story).brief, notes })
+    :set_title(story, title) => @desk.set_brief(story, Brief { ..@brief(story), title })
+    :set_deadline(story, deadline) => @desk.set_brief(story, Brief { ..@brief(story), deadline })
+    :set_work(story, work) => @desk.set_brief(story, Brief { ..@brief(story), work })
+    :set_notes(story, notes) => @desk.set_brief(story, Brief { ..@brief(story), notes })
     :assign(story, taker) => @set_reporter(story, taker)
     :unassign(story) => @set_reporter(story, none)
     :set_editor(story, editor) => @desk.set_editor(story, editor)
     :bump(story, minutes) => {
-      brief = @desk.stories.at(story).brief
-      deadline = Minute.of(brief.deadline + minutes) else fail OffTheCalendar {}
-      @desk.set_brief(story, Brief { ..brief, deadline })
+      deadline = Minute.of(@brief(story).deadline + minutes) else fail OffTheCalendar {}
+      @desk.set_brief(story, Brief { ..@brief(story), deadline })
     }
     :remove_story(story) => @desk.remove_story(story)
     :add_reporter(reporter) => _ = @desk.add_reporter(reporter)
@@ -156,6 +169,8 @@ fn App.apply(edit self, action: Action) {
     :remove_editor(editor) => @desk.remove_editor(editor)
   }
 }
+
+fn App.brief(self, story: Id<Story>) -> read Brief { @desk.stories.at(story).brief }
 
 fn App.open_proposal(self) -> read Proposal {
   @proposal else panic("a proposal's keys work only while there is one")

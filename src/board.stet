@@ -49,7 +49,7 @@ pub fn Board.new() -> Board {
 }
 
 // This id now finds this value, or none, and every other id finds what it did before.
-pub spec fn differs_only_at<T>(before: IdMap<T>, after: IdMap<T>, id: Id<T>, value: T?) -> Bool {
+spec fn differs_only_at<T>(before: IdMap<T>, after: IdMap<T>, id: Id<T>, value: T?) -> Bool {
   every other: Id<T> {
     identical(after.get(other), if other == id { value } else { before.get(other) })
   }
@@ -61,12 +61,51 @@ pub spec fn changes_only_story(before: Board, after: Board, id: Id<Story>, story
     and identical(after.editors, before.editors)
 }
 
+pub spec fn changes_only_reporter(
+  before: Board,
+  after: Board,
+  id: Id<Reporter>,
+  reporter: Reporter?,
+) -> Bool {
+  differs_only_at(before.reporters.by_id, after.reporters.by_id, id, reporter)
+    and identical(after.stories, before.stories)
+    and identical(after.editors, before.editors)
+}
+
+pub spec fn changes_only_editor(
+  before: Board,
+  after: Board,
+  id: Id<Editor>,
+  editor: Editor?,
+) -> Bool {
+  differs_only_at(before.editors.by_id, after.editors.by_id, id, editor)
+    and identical(after.stories, before.stories)
+    and identical(after.reporters, before.reporters)
+}
+
+// Each story has the reporter that the reassignment gives it, any leaver has gone, and that's all.
+pub spec fn is_reassigned(before: Board, after: Board, change: Reassignment) -> Bool {
+  identical(after.editors, before.editors)
+    and every id: Id<Reporter> {
+      identical(
+        after.reporters.get(id),
+        if id == change.leaver { none } else { before.reporters.get(id) },
+      )
+    }
+    and every id: Id<Story> {
+      identical(
+        after.stories.get(id),
+        before.stories.get(id)
+          .map(was => Story { ..was, reporter: reporter_after(change, id, was.reporter) }),
+      )
+    }
+}
+
 pub fn Board.add_editor(edit self, take editor: Editor) -> Id<Editor> {
-  claim identical(@stories, old @stories) and identical(@reporters, old @reporters)
-  claim if fails { identical(self, old self) }
   claim if succeeds {
-    not (old @editors).has(result)
-      and differs_only_at(old @editors.by_id, @editors.by_id, result, old editor)
+    not (old @editors).has(result) and changes_only_editor(old self, self, result, old editor)
+  } else {
+    identical(self, old self)
   }
 
   @editors.add(unicode.name_key(editor.name), editor) else fail NameTaken {}
@@ -81,11 +120,8 @@ pub fn Board.stories_edited_by(self, editor: Id<Editor>) -> List<Id<Story>> {
 pub fn Board.remove_editor(edit self, editor: Id<Editor>) {
   claim succeeds == every id: Id<Story> { (old @stories).get(id)?.editor != editor }
   claim if succeeds { not @editors.has(editor) } else { identical(self, old self) }
-  claim if succeeds {
-    differs_only_at(old @editors.by_id, @editors.by_id, editor, none)
-  }
-
-  claim identical(@stories, old @stories) and identical(@reporters, old @reporters)
+  claim if succeeds { changes_only_editor(old self, self, editor, none) }
+  claim identical(@stories, old @stories)
 
   edited = @stories_edited_by(editor)
   if not edited.is_empty() { fail EditorInUse { story_count: edited.size } }
@@ -93,11 +129,10 @@ pub fn Board.remove_editor(edit self, editor: Id<Editor>) {
 }
 
 pub fn Board.add_reporter(edit self, take reporter: Reporter) -> Id<Reporter> {
-  claim identical(@stories, old @stories) and identical(@editors, old @editors)
-  claim if fails { identical(self, old self) }
   claim if succeeds {
-    not (old @reporters).has(result)
-      and differs_only_at(old @reporters.by_id, @reporters.by_id, result, old reporter)
+    not (old @reporters).has(result) and changes_only_reporter(old self, self, result, old reporter)
+  } else {
+    identical(self, old self)
   }
 
   @reporters.add(unicode.name_key(reporter.name), reporter) else fail NameTaken {}
@@ -105,8 +140,7 @@ pub fn Board.add_reporter(edit self, take reporter: Reporter) -> Id<Reporter> {
 
 pub fn Board.set_shift(edit self, reporter: Id<Reporter>, shift: Shift) {
   require @reporters.has(reporter)
-  claim identical(@stories, old @stories) and identical(@editors, old @editors)
-  claim differs_only_at(old @reporters.by_id, @reporters.by_id, reporter, Reporter {
+  claim changes_only_reporter(old self, self, reporter, Reporter {
     ..(old @reporters).at(reporter),
     shift,
   })
@@ -199,16 +233,8 @@ pub fn Board.reassign(edit self, change: Reassignment, now: Minute) {
     identical(self, old self)
   }
 
-  claim if succeeds {
-    every id: Id<Reporter> {
-      identical(
-        @reporters.get(id),
-        if id == change.leaver { none } else { (old @reporters).get(id) },
-      )
-    }
-  }
-
-  claim identical(@editors, old @editors)
+  claim if succeeds { is_reassigned(old self, self, change) }
+  claim change.leaver is not none or identical(@reporters, old @reporters)
 
   // A departure loses no story, and doesn't touch a story that was someone else's.
   claim every id: Id<Story> {

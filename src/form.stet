@@ -22,7 +22,7 @@ type Purpose =
   | new_story
   | new_reporter
   | new_editor
-  | change_story(Id<Story>, Brief)
+  | change_story(Id<Story>)
   | change_shift(Id<Reporter>)
 
 pub type Form { pub readonly title: Text, pub fields: List<Field>, purpose: Purpose }
@@ -51,7 +51,7 @@ pub fn change_hours(story: Id<Story>, brief: Brief) -> Form {
 }
 
 fn change_story(story: Id<Story>, brief: Brief, take field: Field) -> Form {
-  Form { title: brief.title, fields: [field], purpose: :change_story(story, brief) }
+  Form { title: brief.title, fields: [field], purpose: :change_story(story) }
 }
 
 pub fn change_shift(id: Id<Reporter>, reporter: Reporter, clock: WallClock) -> Form {
@@ -84,16 +84,16 @@ pub fn Form.submit(self, clock: WallClock) -> Action {
     :new_reporter =>
       :add_reporter(Reporter { name: @fields[0].name(), shift: @fields[1].shift(clock) })
     :new_editor => :add_editor(Editor { name: @fields[0].name() })
-    :change_story(story, brief) => :set_brief(story, @fields[0].applied_to(brief, clock))
+    :change_story(story) => @fields[0].change_to(story, clock)
     :change_shift(reporter) => :set_shift(reporter, @fields[0].shift(clock))
   }
 }
 
-fn Field.applied_to(self, brief: Brief, clock: WallClock) -> Brief {
+fn Field.change_to(self, story: Id<Story>, clock: WallClock) -> Action {
   match @kind {
-    :title => Brief { ..brief, title: @name() }
-    :deadline => Brief { ..brief, deadline: @deadline(clock) }
-    :hours => Brief { ..brief, work: @work() }
+    :title => :set_title(story, @name())
+    :deadline => :set_deadline(story, @deadline(clock))
+    :hours => :set_work(story, @work())
     :person | :shift => panic("a story has no {@kind}")
   }
 }
