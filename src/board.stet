@@ -264,23 +264,58 @@ pub fn Board.workloads_after(
   change: Reassignment,
   now: Minute,
 ) -> Map<Id<Reporter>, Workload> {
-  after = reassigned(@stories, change)
-  staying = @reporters.by_id.ids().filter(id => id != change.leaver)
-  Map.of(staying, id => (id, workload(after, id, @reporters.at(id).shift, now)))
+  claim @are_workloads(result, reassigned(@stories, change), change.leaver, now)
+
+  @workloads_from(reassigned(@stories, change), change.leaver, now)
 }
 
 pub fn Board.workloads(self, now: Minute) -> Map<Id<Reporter>, Workload> {
-  @workloads_after(Reassignment { takers: Map() }, now)
+  claim @are_workloads(result, @stories, none, now)
+
+  @workloads_from(@stories, none, now)
+}
+
+fn Board.workloads_from(
+  self,
+  stories: IdMap<Story>,
+  leaver: Id<Reporter>?,
+  now: Minute,
+) -> Map<Id<Reporter>, Workload> {
+  claim @are_workloads(result, stories, leaver, now)
+
+  staying = @reporters.by_id.ids().filter(id => id != leaver)
+  Map.of(staying, id => (id, workload(stories, id, @reporters.at(id).shift, now)))
+}
+
+// Everyone but the leaver has a workload, with their own shift and just the stories that name them.
+pub spec fn Board.are_workloads(
+  self,
+  loads: Map<Id<Reporter>, Workload>,
+  stories: IdMap<Story>,
+  leaver: Id<Reporter>?,
+  now: Minute,
+) -> Bool {
+  every id: Id<Reporter> {
+    loads.has(id) == (@reporters.has(id) and id != leaver)
+      and if loads.get(id) is some(load) {
+        load.shift == @reporters.at(id).shift
+          and load.jobs == jobs_of(stories, id)
+          and load.now == now
+      }
+  }
 }
 
 // Sorts stories by deadline, and then by title.
 pub fn Board.in_deadline_order(self, take stories: List<Id<Story>>) -> List<Id<Story>> {
+  claim is_permutation(result, old stories)
+
   stories.sorted_by(
     id => (@stories.at(id).brief.deadline, @stories.at(id).brief.title, id.number())
   )
 }
 
-fn reassigned(stories: IdMap<Story>, change: Reassignment) -> IdMap<Story> {
+pub fn reassigned(stories: IdMap<Story>, change: Reassignment) -> IdMap<Story> {
+  claim result.ids() == stories.ids()
   claim every id: Id<Story> { result.has(id) == stories.has(id) }
   claim every id: Id<Story> {
     if stories.get(id) is some(was) {
@@ -324,7 +359,7 @@ spec fn reporter_after(
   }
 }
 
-spec fn jobs_of(stories: IdMap<Story>, reporter: Id<Reporter>) -> [Job] {
+pub spec fn jobs_of(stories: IdMap<Story>, reporter: Id<Reporter>) -> [Job] {
   stories.values
     .filter(story => story.reporter == reporter)
     .map(story => Job { deadline: story.brief.deadline, work: story.brief.work })

@@ -29,7 +29,7 @@ spec fn work_due_by(jobs: [Job], deadline: Int) -> Int {
   jobs.sum(job => if job.deadline <= deadline { job.work } else { 0 })
 }
 
-spec fn spare(shift: Shift, jobs: [Job], now: Int, deadline: Int) -> Int {
+pub spec fn spare(shift: Shift, jobs: [Job], now: Int, deadline: Int) -> Int {
   capacity_before(shift, now, deadline) - work_due_by(jobs, deadline)
 }
 

@@ -1,7 +1,7 @@
 // Which stories will make their deadlines, and which the desk has to do something about.
-import idmap { Id }
-import ./board { Board, Reporter, Story }
-import ./capacity { Job, Minute, Workload, is_feasible }
+import idmap { Id, IdMap }
+import ./board { Board, Reporter, Story, jobs_of }
+import ./capacity { Job, Minute, Workload, is_feasible, spare }
 
 pub type Status =
   | on_time
@@ -31,6 +31,12 @@ pub data Outlook {
 }
 
 pub fn Outlook.new(desk: Board, now: Minute) -> Outlook {
+  claim desk.are_workloads(result.workloads, desk.stories, none, now)
+  claim is_permutation(result.rows.map(row => row.story), desk.stories.ids())
+  claim every row in result.rows {
+    desk.stories.get(row.story) is some(story) and is_true_of(row.status, story, desk, now)
+  }
+
   workloads = desk.workloads(now)
   rows = desk.in_deadline_order(desk.stories.ids())
     .map(id => Row { story: id, status: status_of(desk.stories.at(id), workloads) })
@@ -38,8 +44,44 @@ pub fn Outlook.new(desk: Board, now: Minute) -> Outlook {
   Outlook { rows, workloads }
 }
 
+// A story that has a reporter is short by just the minutes that they lack at its deadline. One that
+// has none is flagged exactly when nobody could take it.
+spec fn is_true_of(status: Status, story: Story, desk: Board, now: Minute) -> Bool {
+  reporter = story.reporter
+    else return status is :open | :no_taker
+      and status.is_flagged() != can_be_taken(story, desk, desk.stories, none, now)
+  missing = -spare(
+    desk.reporters.at(reporter).shift,
+    jobs_of(desk.stories, reporter),
+    now,
+    story.brief.deadline,
+  )
+  status.is_flagged() == (missing > 0)
+    and if missing > 0 {
+      status is :short(minutes) and minutes == missing
+    } else {
+      status is :on_time
+    }
+}
+
+// Somebody who is staying could add this story to theirs, and finish them all in time.
+pub spec fn can_be_taken(
+  story: Story,
+  desk: Board,
+  stories: IdMap<Story>,
+  leaver: Id<Reporter>?,
+  now: Minute,
+) -> Bool {
+  job = Job { deadline: story.brief.deadline, work: story.brief.work }
+  any id: Id<Reporter> {
+    desk.reporters.get(id) is some(reporter)
+      and id != leaver
+      and is_feasible(reporter.shift, jobs_of(stories, id) + [job], now)
+  }
+}
+
 fn status_of(story: Story, workloads: Map<Id<Reporter>, Workload>) -> Status {
   reporter = story.reporter else return unassigned_status(story.brief.job(), workloads)
-  spare = workloads[reporter].spare_at(story.brief.deadline)
-  if spare < 0 { :short(-spare) } else { :on_time }
+  left = workloads[reporter].spare_at(story.brief.deadline)
+  if left < 0 { :short(-left) } else { :on_time }
 }

@@ -1,9 +1,9 @@
 // Who would take each of a departing reporter's stories. The board doesn't change until the editor
 // accepts it.
 import idmap { Id }
-import ./board { Board, Reassignment, Reporter, Story }
-import ./capacity { Minute }
-import ./outlook { Outlook, Row }
+import ./board { Board, Reassignment, Reporter, Story, jobs_of, reassigned }
+import ./capacity { Minute, is_feasible }
+import ./outlook { Outlook, Row, can_be_taken }
 import ./planner
 
 pub type Proposal {
@@ -56,6 +56,21 @@ pub fn Proposal.refresh(edit self, desk: Board, now: Minute) {
 // Returns how the leaver's stories would fare. One is short if its taker would be late for
 // anything, since that's what the board would refuse.
 pub fn Proposal.outlook(self, desk: Board, now: Minute) -> Outlook {
+  spec after = reassigned(desk.stories, @reassignment())
+  claim desk.are_workloads(result.workloads, after, @leaver, now)
+  claim is_permutation(result.rows.map(row => row.story), desk.stories_reported_by(@leaver))
+  claim every row in result.rows {
+    desk.stories.get(row.story) is some(story)
+      and if @takers.get(row.story) is some(taker) {
+        row.status is :on_time | :short(_)
+          and desk.reporters.get(taker) is some(reporter)
+          and row.status.is_flagged() != is_feasible(reporter.shift, jobs_of(after, taker), now)
+      } else {
+        row.status is :open | :no_taker
+          and row.status.is_flagged() != can_be_taken(story, desk, after, @leaver, now)
+      }
+  }
+
   workloads = desk.workloads_after(@reassignment(), now)
   rows = desk.in_deadline_order(desk.stories_reported_by(@leaver)).map(story => {
     job = desk.stories.at(story).brief.job()
