@@ -25,7 +25,7 @@ spec fn capacity_before(shift: Shift, now: Int, deadline: Int) -> Int {
   max(0, min(shift.end, deadline) - max(shift.start, now))
 }
 
-spec fn work_due_by(jobs: [Job], deadline: Int) -> Int {
+pub spec fn work_due_by(jobs: [Job], deadline: Int) -> Int {
   jobs.sum(job => if job.deadline <= deadline { job.work } else { 0 })
 }
 
@@ -38,6 +38,32 @@ pub spec fn is_feasible(shift: Shift, jobs: [Job], now: Int) -> Bool {
   every job in jobs {
     work_due_by(jobs, job.deadline) <= capacity_before(shift, now, job.deadline)
   }
+}
+
+// It's enough to look at the jobs' own deadlines, since nothing more falls due between them.
+pub proof fn feasible_at_every_minute(shift: Shift, jobs: [Job], now: Minute) {
+  claim is_feasible(shift, jobs, now)
+    == every minute: Minute { spare(shift, jobs, now, minute) >= 0 }
+
+  prove every minute: Minute {
+    if is_feasible(shift, jobs, now) { spare(shift, jobs, now, minute) >= 0 }
+  } by {
+    last = last_deadline(jobs, minute)
+    prove work_due_by(jobs, minute) == work_due_by(jobs, last)
+    prove last >= 0 or work_due_by(jobs, minute) == 0
+  }
+}
+
+// Returns the last deadline that has come by this minute, or else -1.
+spec fn last_deadline(jobs: [Job], minute: Minute) -> Int {
+  claim result <= minute and (result == -1 or any job in jobs { job.deadline == result })
+  claim every job in jobs { job.deadline > minute or job.deadline <= result }
+
+  last = jobs.last() else return -1
+  max(
+    last_deadline(jobs[..jobs.size - 1], minute),
+    if last.deadline <= minute { last.deadline } else { -1 },
+  )
 }
 
 // Someone who works through a feasible list in order of deadline never files late or stays on after
@@ -100,6 +126,11 @@ pub fn Workload.room(self, deadline: Minute) -> Int {
     adding_a_job(@shift, @jobs, @now, added)
   }
 
+  claim @is_room(deadline, result) by {
+    feasible_at_every_minute(@shift, @jobs, @now)
+    if Work.of(result) is some(work) { after_adding(@shift, @jobs, @now, Job { deadline, work }) }
+  }
+
   if @shortfall() > 0 { return 0 }
 
   var least = @spare_at(deadline)
@@ -115,6 +146,18 @@ pub fn Workload.room(self, deadline: Minute) -> Int {
   max(least, 0)
 }
 
+pub spec fn Workload.spare_by(self, minute: Int) -> Int { spare(@shift, @jobs, @now, minute) }
+
+// This much more work can be done by the deadline with nothing late, and no more than this.
+pub spec fn Workload.is_room(self, deadline: Minute, room: Int) -> Bool {
+  (room <= 0 or every minute: Minute {
+    @spare_by(minute) >= if minute >= deadline { room } else { 0 }
+  })
+    and any minute: Minute {
+      @spare_by(minute) < 0 or (minute >= deadline and @spare_by(minute) <= room)
+    }
+}
+
 // A new job takes time from its own deadline and from every later one.
 proof fn adding_a_job(shift: Shift, jobs: [Job], now: Minute, added: Job) {
   claim is_feasible(shift, jobs + [added], now)
@@ -122,4 +165,16 @@ proof fn adding_a_job(shift: Shift, jobs: [Job], now: Minute, added: Job) {
       spare(shift, jobs, now, job.deadline)
         >= if job.deadline >= added.deadline { added.work } else { 0 }
     })
+}
+
+proof fn after_adding(shift: Shift, jobs: [Job], now: Minute, added: Job) {
+  claim is_feasible(shift, jobs + [added], now) == every minute: Minute {
+    spare(shift, jobs, now, minute) >= if minute >= added.deadline { added.work } else { 0 }
+  }
+
+  feasible_at_every_minute(shift, jobs + [added], now)
+  prove every minute: Minute {
+    spare(shift, jobs + [added], now, minute)
+      == spare(shift, jobs, now, minute) - if minute >= added.deadline { added.work } else { 0 }
+  }
 }

@@ -1,8 +1,9 @@
 // Shares jobs among reporters so that as many as possible are finished in time.
 //
-// This is a kind of bin packing, so it takes a search. `Board.reassign` checks whatever comes of
-// it.
-import ./capacity { Job, Workload }
+// This is a kind of bin packing, so it takes a search.
+part proofs/planner
+
+import ./capacity { Job, Minute, Work, Workload }
 
 // How many times the search may weigh a reporter for a job, which takes a fraction of a second.
 const usual_effort = 5_000_000
@@ -15,21 +16,61 @@ pub data Plan {
   is_best: Bool,
 }
 
+// Whoever takes a job has time, by every minute, for all that they've been given that's due by
+// then.
+pub spec fn fits(jobs: [Job], reporters: [Workload], takers: [Size?]) -> Bool {
+  every choice in takers {
+    if choice is some(taker) {
+      taker < reporters.size and every minute: Minute {
+        work_given(jobs, takers, taker, minute) <= reporters[taker].spare_by(minute)
+      }
+    }
+  }
+}
+
+pub spec fn work_given(jobs: [Job], takers: [Size?], taker: Int, minute: Int) -> Int {
+  range_list(0, min(jobs.size, takers.size))
+    .sum(at => if takers[at] == taker and jobs[at].deadline <= minute { jobs[at].work } else { 0 })
+}
+
 pub fn plan(jobs: [Job], reporters: [Workload], effort: Int = usual_effort) -> Plan {
+  claim result.takers.size == jobs.size and fits(jobs, reporters, result.takers)
+
   order = List.filled_by(jobs.size, at => at).sorted_by(at => jobs[at].deadline)
-  var search = Search(order.map(at => Step(jobs[at], reporters)), reporters.size, effort)
-  search.explore(0, 0)
+  prove is_permutation(order, range_list(0, jobs.size))
+  found = plan_in_order(order.map(at => jobs[at]), reporters, effort)
 
   var takers: List<Size?> = List.filled(jobs.size, none)
-  for step, at in order { takers[at] = search.best[step] }
-  Plan { takers, is_best: not search.gave_up }
+  for step, at in order {
+    invariant every earlier in 0..step { takers[order[earlier]] == found.takers[earlier] }
+
+    takers[at] = found.takers[step]
+  }
+
+  prove order.map(at => takers[at]) == found.takers
+  proof order_is_ignored(jobs, reporters, takers, order)
+  Plan { takers, is_best: found.is_best }
+}
+
+fn plan_in_order(jobs: [Job], reporters: [Workload], effort: Int) -> Plan {
+  proved require is_in_order(jobs)
+  claim result.takers.size == jobs.size and fits(jobs, reporters, result.takers)
+
+  steps = jobs.map(job => Step(job, reporters))
+  prove are_steps(steps, jobs, reporters)
+  var search = Search(steps, reporters.size, effort)
+  search.explore(0, 0)
+  proof rooms_decide(jobs, reporters, search.steps, search.best)
+  Plan { takers: search.best, is_best: not search.gave_up }
 }
 
 // The search takes jobs in order of deadline, so all that a reporter has been given so far is due
 // by the next job's deadline. That job then fits if it and those together are within their room.
-type Step { work: Int, rooms: List<Int> }
+type Step { work: Work, rooms: List<Int> }
 
 fn Step.new(job: Job, reporters: [Workload]) -> Step {
+  claim result.stands_for(job, reporters)
+
   Step { work: job.work, rooms: reporters.map(reporter => reporter.room(job.deadline)) }
 }
 
@@ -47,12 +88,16 @@ type Search {
 }
 
 fn Search.new(take steps: List<Step>, reporter_count: Size, effort: Int) -> Search {
+  proved require every step in steps { step.rooms.size == reporter_count }
+  claim identical(result.steps, old steps) and result.is_at(0)
+
   var hopes = List.filled(steps.size + 1, 0)
   for at, step in reverse steps {
     hopes[at] = hopes[at + 1] + Int(step.rooms.any(room => step.work <= room))
   }
 
   nobody: List<Size?> = List.filled(steps.size, none)
+  proof nobody_is_in_room(steps, nobody)
   given = List.filled(reporter_count, 0)
   Search { steps, hopes, given, path: nobody, best: nobody, effort_left: effort }
 }
@@ -60,6 +105,10 @@ fn Search.new(take steps: List<Step>, reporter_count: Size, effort: Int) -> Sear
 // Tries every taker for a job before it tries leaving the job out. So any plan with that job added
 // has been seen before the plan without it.
 fn Search.explore(edit self, at: Size, placed: Int) {
+  proved require @is_at(at)
+  claim @is_at(at) and @path[..at] == (old @path)[..at]
+  claim identical(@steps, old @steps) and @given == old @given
+
   if placed + @hopes[at] <= @best_count { return }
   if at == @steps.size {
     (@best, @best_count) = (@path, placed)
@@ -74,19 +123,33 @@ fn Search.explore(edit self, at: Size, placed: Int) {
 
   @effort_left -= @given.size
   work = @steps[at].work
+  spec so_far = @path[..at]
   for taker in @candidates(at) {
+    invariant @is_at(at) and @path[..at] == so_far
+    invariant identical(@steps, old @steps) and @given == old @given
+
     @given[taker] += work
     @path[at] = taker
+    prove @path[..at + 1] == so_far + [some(taker)]
+    proof one_more_step(@steps, so_far, taker)
     @explore(at + 1, placed + 1)
     @given[taker] -= work
   }
 
   @path[at] = none
+  prove @path[..at + 1] == so_far + [none]
+  proof one_more_step(@steps, so_far, none)
   @explore(at + 1, placed)
 }
 
 // Returns who can take this step's job. Whoever has the most time comes first, to spread the work.
 fn Search.candidates(self, at: Size) -> List<Size> {
+  proved require at < @steps.size and @steps[at].rooms.size == @given.size
+  claim every taker: Size {
+    result.has(taker)
+      == (taker < @given.size and @given[taker] + @steps[at].work <= @steps[at].rooms[taker])
+  }
+
   step = @steps[at]
   var able = List<Size>()
   for reporter, room in step.rooms {

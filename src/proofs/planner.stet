@@ -1,0 +1,229 @@
+// Why the search's plans fit. A path is the takers of the first few steps.
+part of planner
+
+spec fn is_in_order(jobs: [Job]) -> Bool {
+  every later, job in jobs {
+    every earlier in 0..later { jobs[earlier].deadline <= job.deadline }
+  }
+}
+
+spec fn Step.stands_for(self, job: Job, reporters: [Workload]) -> Bool {
+  @work == job.work
+    and @rooms.size == reporters.size
+    and every at, reporter in reporters { reporter.is_room(job.deadline, @rooms[at]) }
+}
+
+spec fn are_steps(steps: [Step], jobs: [Job], reporters: [Workload]) -> Bool {
+  steps.size == jobs.size and every at, step in steps { step.stands_for(jobs[at], reporters) }
+}
+
+spec fn given_on(steps: [Step], path: [Size?], taker: Int) -> Int {
+  claim result >= 0
+
+  if path.size == 0 or path.size > steps.size { return 0 }
+  last = path.size - 1
+  given_on(steps, path[..last], taker) + if path[last] == taker { steps[last].work } else { 0 }
+}
+
+// At each step, all that its taker has been given is within their room.
+spec fn is_in_room(steps: [Step], path: [Size?]) -> Bool {
+  if path.size == 0 { return true }
+  last = path.size - 1
+  last < steps.size
+    and is_in_room(steps, path[..last])
+    and if path[last] is some(taker) {
+      taker < steps[last].rooms.size and given_on(steps, path, taker) <= steps[last].rooms[taker]
+    }
+}
+
+// What holds whenever the search has chosen for this many steps.
+spec fn Search.is_at(self, at: Int) -> Bool {
+  0 <= at <= @steps.size
+    and @path.size == @steps.size
+    and @best.size == @steps.size
+    and every step in @steps { step.rooms.size == @given.size }
+    and every taker, given in @given { given == given_on(@steps, @path[..at], taker) }
+    and is_in_room(@steps, @path[..at])
+    and is_in_room(@steps, @best)
+}
+
+proof fn one_more_step(steps: [Step], path: [Size?], choice: Size?) {
+  require path.size < steps.size
+
+  spec step = steps[path.size]
+  claim every taker: Int {
+    given_on(steps, path + [choice], taker)
+      == given_on(steps, path, taker) + if choice == taker { step.work } else { 0 }
+  }
+
+  claim is_in_room(steps, path + [choice])
+    == (is_in_room(steps, path)
+      and if choice is some(taker) {
+        taker < step.rooms.size and given_on(steps, path, taker) + step.work <= step.rooms[taker]
+      })
+
+  prove (path + [choice])[..path.size] == path
+}
+
+proof fn nobody_is_in_room(steps: [Step], path: [Size?]) {
+  require path.size <= steps.size and every choice in path { choice is none }
+  claim is_in_room(steps, path)
+
+  if path.size > 0 { nobody_is_in_room(steps, path[..path.size - 1]) }
+}
+
+proof fn one_more_job(jobs: [Job], path: [Size?], taker: Int, minute: Int) {
+  require 0 < path.size <= jobs.size
+
+  spec last = path.size - 1
+  claim work_given(jobs, path, taker, minute)
+    == work_given(jobs, path[..last], taker, minute)
+      + if path[last] == taker and jobs[last].deadline <= minute { jobs[last].work } else { 0 }
+}
+
+// From the path's last deadline on, all that has been given is due.
+proof fn all_is_due(jobs: [Job], steps: [Step], path: [Size?], taker: Int, minute: Int) {
+  require path.size <= jobs.size and steps.size == jobs.size
+  require every at in 0..path.size {
+    steps[at].work == jobs[at].work and jobs[at].deadline <= minute
+  }
+
+  claim work_given(jobs, path, taker, minute) == given_on(steps, path, taker)
+
+  if path.size > 0 {
+    all_is_due(jobs, steps, path[..path.size - 1], taker, minute)
+    one_more_job(jobs, path, taker, minute)
+  }
+}
+
+proof fn nothing_given(jobs: [Job], path: [Size?], taker: Size, minute: Int) {
+  claim work_given(jobs, path, taker, minute) >= 0
+  claim path.has(some(taker)) or work_given(jobs, path, taker, minute) == 0
+}
+
+// Staying within the rooms is the same as fitting.
+proof fn rooms_decide(jobs: [Job], reporters: [Workload], steps: [Step], path: [Size?]) {
+  require is_in_order(jobs), are_steps(steps, jobs, reporters), path.size <= jobs.size
+  claim is_in_room(steps, path) == fits(jobs, reporters, path)
+
+  if path.size > 0 {
+    last = path.size - 1
+    before = path[..last]
+    rooms_decide(jobs, reporters, steps, before)
+    last_job_fits(jobs, reporters, path)
+    if path[last] is some(taker) and taker < reporters.size {
+      prove steps[last].stands_for(jobs[last], reporters)
+      prove every minute: Minute {
+        if minute >= jobs[last].deadline {
+          work_given(jobs, path, taker, minute) == given_on(steps, path, taker)
+        }
+      } by {
+        all_is_due(jobs, steps, path, taker, minute)
+      }
+
+      if fits(jobs, reporters, before) {
+        room_decides(
+          jobs,
+          reporters,
+          path,
+          taker,
+          given_on(steps, path, taker),
+          steps[last].rooms[taker],
+        )
+      }
+    }
+  }
+}
+
+spec fn has_time(jobs: [Job], path: [Size?], taker: Int, reporter: Workload) -> Bool {
+  every minute: Minute {
+    work_given(jobs, path, taker, minute) <= reporter.spare_by(minute)
+  }
+}
+
+proof fn last_job_fits(jobs: [Job], reporters: [Workload], path: [Size?]) {
+  require 0 < path.size <= jobs.size
+
+  spec last = path.size - 1
+  claim fits(jobs, reporters, path)
+    == (fits(jobs, reporters, path[..last])
+      and if path[last] is some(taker) {
+        taker < reporters.size and has_time(jobs, path, taker, reporters[taker])
+      })
+
+  prove every taker: Size, minute: Minute {
+    work_given(jobs, path, taker, minute) >= work_given(jobs, path[..last], taker, minute)
+      and (path[last] == taker
+        or work_given(jobs, path, taker, minute) == work_given(jobs, path[..last], taker, minute))
+  } by {
+    one_more_job(jobs, path, taker, minute)
+  }
+}
+
+proof fn room_decides(
+  jobs: [Job],
+  reporters: [Workload],
+  path: [Size?],
+  taker: Size,
+  given: Int,
+  room: Int,
+) {
+  require 0 < path.size <= jobs.size and taker < reporters.size and given > 0
+
+  spec last = path.size - 1
+
+  require path[last] == taker and fits(jobs, reporters, path[..last])
+  require reporters[taker].is_room(jobs[last].deadline, room)
+  require every minute: Minute {
+    if minute >= jobs[last].deadline { work_given(jobs, path, taker, minute) == given }
+  }
+
+  claim has_time(jobs, path, taker, reporters[taker]) == (given <= room)
+
+  prove every minute: Minute { work_given(jobs, path, taker, minute) >= 0 } by {
+    nothing_given(jobs, path, taker, minute)
+  }
+
+  prove every minute: Minute {
+    if given <= room {
+      work_given(jobs, path, taker, minute) <= reporters[taker].spare_by(minute)
+    }
+  } by {
+    one_more_job(jobs, path, taker, minute)
+    nothing_given(jobs, path[..last], taker, minute)
+  }
+}
+
+proof fn order_is_ignored(jobs: [Job], reporters: [Workload], takers: [Size?], order: [Int]) {
+  require takers.size == jobs.size, is_permutation(order, range_list(0, jobs.size))
+  require order.size == jobs.size, every at in order { 0 <= at < jobs.size }
+
+  spec sorted_jobs = order.map(at => jobs[at])
+  spec sorted_takers = order.map(at => takers[at])
+  claim fits(sorted_jobs, reporters, sorted_takers) == fits(jobs, reporters, takers)
+
+  prove every choice in takers { sorted_takers.has(choice) }
+  prove every choice in sorted_takers { takers.has(choice) }
+  prove every taker: Size, minute: Minute {
+    work_given(sorted_jobs, sorted_takers, taker, minute) == work_given(jobs, takers, taker, minute)
+  } by {
+    same_work_given(jobs, takers, order, taker, minute)
+  }
+}
+
+proof fn same_work_given(jobs: [Job], takers: [Size?], order: [Int], taker: Int, minute: Int) {
+  require takers.size == jobs.size, is_permutation(order, range_list(0, jobs.size))
+  require order.size == jobs.size, every at in order { 0 <= at < jobs.size }
+  claim work_given(order.map(at => jobs[at]), order.map(at => takers[at]), taker, minute)
+    == work_given(jobs, takers, taker, minute)
+
+  permutation_sum(
+    order,
+    range_list(0, jobs.size),
+    at => if 0 <= at < jobs.size and takers[at] == taker and jobs[at].deadline <= minute {
+      jobs[at].work
+    } else {
+      0
+    },
+  )
+}
