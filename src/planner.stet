@@ -33,8 +33,18 @@ pub spec fn work_given(jobs: [Job], takers: [Size?], taker: Int, minute: Int) ->
     .sum(at => if takers[at] == taker and jobs[at].deadline <= minute { jobs[at].work } else { 0 })
 }
 
+pub spec fn placed_on(takers: [Size?]) -> Int { takers.count(choice => choice is not none) }
+
+// No way to share out the jobs that fits would place more than this many.
+pub spec fn is_most(jobs: [Job], reporters: [Workload], count: Int) -> Bool {
+  every rival: List<Size?> {
+    if rival.size == jobs.size and fits(jobs, reporters, rival) { placed_on(rival) <= count }
+  }
+}
+
 pub fn plan(jobs: [Job], reporters: [Workload], effort: Int = usual_effort) -> Plan {
   claim result.takers.size == jobs.size and fits(jobs, reporters, result.takers)
+  claim if result.is_best { is_most(jobs, reporters, placed_on(result.takers)) }
 
   order = List.filled_by(jobs.size, at => at).sorted_by(at => jobs[at].deadline)
   prove is_permutation(order, range_list(0, jobs.size))
@@ -49,18 +59,21 @@ pub fn plan(jobs: [Job], reporters: [Workload], effort: Int = usual_effort) -> P
 
   prove order.map(at => takers[at]) == found.takers
   proof order_is_ignored(jobs, reporters, takers, order)
+  proof most_in_any_order(jobs, reporters, order, placed_on(takers))
   Plan { takers, is_best: found.is_best }
 }
 
 fn plan_in_order(jobs: [Job], reporters: [Workload], effort: Int) -> Plan {
   proved require is_in_order(jobs)
   claim result.takers.size == jobs.size and fits(jobs, reporters, result.takers)
+  claim if result.is_best { is_most(jobs, reporters, placed_on(result.takers)) }
 
   steps = jobs.map(job => Step(job, reporters))
   prove are_steps(steps, jobs, reporters)
   var search = Search(steps, reporters.size, effort)
   search.explore(0, 0)
   proof rooms_decide(jobs, reporters, search.steps, search.best)
+  proof unbeaten_is_most(jobs, reporters, search.steps, search.best_count)
   Plan { takers: search.best, is_best: not search.gave_up }
 }
 
@@ -93,6 +106,8 @@ fn Search.new(take steps: List<Step>, reporter_count: Size, effort: Int) -> Sear
 
   var hopes = List.filled(steps.size + 1, 0)
   for at, step in reverse steps {
+    invariant hopes.size == steps.size + 1 and are_hopes(steps, hopes, at)
+
     hopes[at] = hopes[at + 1] + Int(step.rooms.any(room => step.work <= room))
   }
 
@@ -105,10 +120,13 @@ fn Search.new(take steps: List<Step>, reporter_count: Size, effort: Int) -> Sear
 // Tries every taker for a job before it tries leaving the job out. So any plan with that job added
 // has been seen before the plan without it.
 fn Search.explore(edit self, at: Size, placed: Int) {
-  proved require @is_at(at)
+  proved require @is_at(at) and placed == placed_on(@path[..at])
   claim @is_at(at) and @path[..at] == (old @path)[..at]
   claim identical(@steps, old @steps) and @given == old @given
+  claim @best_count >= old @best_count and (@gave_up or not old @gave_up)
+  claim @gave_up or is_unbeaten(@steps, (old @path)[..at], @best_count)
 
+  proof hopes_are_limits(@steps, @hopes, @path[..at])
   if placed + @hopes[at] <= @best_count { return }
   if at == @steps.size {
     (@best, @best_count) = (@path, placed)
@@ -124,9 +142,14 @@ fn Search.explore(edit self, at: Size, placed: Int) {
   @effort_left -= @given.size
   work = @steps[at].work
   spec so_far = @path[..at]
-  for taker in @candidates(at) {
+  candidates = @candidates(at)
+  for tried, taker in candidates {
     invariant @is_at(at) and @path[..at] == so_far
     invariant identical(@steps, old @steps) and @given == old @given
+    invariant @best_count >= old @best_count and (@gave_up or not old @gave_up)
+    invariant @gave_up or every i in 0..tried {
+      is_unbeaten(@steps, so_far + [some(candidates[i])], @best_count)
+    }
 
     @given[taker] += work
     @path[at] = taker
@@ -140,6 +163,7 @@ fn Search.explore(edit self, at: Size, placed: Int) {
   prove @path[..at + 1] == so_far + [none]
   proof one_more_step(@steps, so_far, none)
   @explore(at + 1, placed)
+  proof every_branch(@steps, so_far, candidates, @best_count)
 }
 
 // Returns who can take this step's job. Whoever has the most time comes first, to spread the work.

@@ -1,4 +1,5 @@
-// Why the search's plans fit. A path is the takers of the first few steps.
+// Why the search's plans fit, and place as many jobs as any could. A path is the takers of the
+// first few steps.
 part of planner
 
 spec fn is_in_order(jobs: [Job]) -> Bool {
@@ -45,6 +46,8 @@ spec fn Search.is_at(self, at: Int) -> Bool {
     and every taker, given in @given { given == given_on(@steps, @path[..at], taker) }
     and is_in_room(@steps, @path[..at])
     and is_in_room(@steps, @best)
+    and @best_count == placed_on(@best)
+    and are_hopes(@steps, @hopes, 0)
 }
 
 proof fn one_more_step(steps: [Step], path: [Size?], choice: Size?) {
@@ -201,7 +204,10 @@ proof fn order_is_ignored(jobs: [Job], reporters: [Workload], takers: [Size?], o
   spec sorted_jobs = order.map(at => jobs[at])
   spec sorted_takers = order.map(at => takers[at])
   claim fits(sorted_jobs, reporters, sorted_takers) == fits(jobs, reporters, takers)
+  claim placed_on(sorted_takers) == placed_on(takers)
 
+  prove range_list(0, jobs.size).map(at => takers[at]) == takers
+  prove is_permutation(sorted_takers, range_list(0, jobs.size).map(at => takers[at]))
   prove every choice in takers { sorted_takers.has(choice) }
   prove every choice in sorted_takers { takers.has(choice) }
   prove every taker: Size, minute: Minute {
@@ -226,4 +232,115 @@ proof fn same_work_given(jobs: [Job], takers: [Size?], order: [Int], taker: Int,
       0
     },
   )
+}
+
+spec fn are_hopes(steps: [Step], hopes: [Int], first: Int) -> Bool {
+  0 <= first
+    and hopes.size == steps.size + 1
+    and hopes[steps.size] == 0
+    and every at in first..steps.size {
+      hopes[at] == hopes[at + 1] + Int(any room in steps[at].rooms { steps[at].work <= room })
+    }
+}
+
+// No way to finish this path within the rooms would place more than this many.
+spec fn is_unbeaten(steps: [Step], path: [Size?], count: Int) -> Bool {
+  every rival: List<Size?> {
+    if rival.size == steps.size
+        and is_in_room(steps, rival)
+        and path.size <= rival.size
+        and rival[..path.size] == path {
+      placed_on(rival) <= count
+    }
+  }
+}
+
+proof fn start_is_in_room(steps: [Step], path: [Size?], size: Int) {
+  require is_in_room(steps, path) and 0 <= size <= path.size
+  claim is_in_room(steps, path[..size])
+
+  if size < path.size { start_is_in_room(steps, path[..path.size - 1], size) }
+}
+
+proof fn hope_is_limit(steps: [Step], hopes: [Int], rival: [Size?], at: Int) {
+  require are_hopes(steps, hopes, 0), 0 <= at <= steps.size
+  require rival.size == steps.size and is_in_room(steps, rival)
+  claim placed_on(rival) <= placed_on(rival[..at]) + hopes[at]
+  decreases steps.size - at
+
+  if at < steps.size {
+    hope_is_limit(steps, hopes, rival, at + 1)
+    start_is_in_room(steps, rival, at + 1)
+    prove rival[..at + 1] == rival[..at] + [rival[at]]
+    one_more_step(steps, rival[..at], rival[at])
+  }
+}
+
+proof fn hopes_are_limits(steps: [Step], hopes: [Int], path: [Size?]) {
+  require are_hopes(steps, hopes, 0), path.size <= steps.size
+  claim is_unbeaten(steps, path, placed_on(path) + hopes[path.size])
+
+  prove every rival: List<Size?> {
+    if rival.size == steps.size and is_in_room(steps, rival) {
+      placed_on(rival) <= placed_on(rival[..path.size]) + hopes[path.size]
+    }
+  } by {
+    hope_is_limit(steps, hopes, rival, path.size)
+  }
+}
+
+// A path's next job goes to one of the candidates, or to nobody.
+proof fn every_branch(steps: [Step], path: [Size?], candidates: [Size], count: Int) {
+  require path.size < steps.size
+
+  spec step = steps[path.size]
+
+  require every taker: Size {
+    if taker < step.rooms.size and given_on(steps, path, taker) + step.work <= step.rooms[taker] {
+      candidates.has(taker)
+    }
+  }
+
+  claim if is_unbeaten(steps, path + [none], count)
+      and every taker in candidates { is_unbeaten(steps, path + [some(taker)], count) } {
+    is_unbeaten(steps, path, count)
+  }
+
+  prove every rival: List<Size?> {
+    if rival.size == steps.size and is_in_room(steps, rival) and rival[..path.size] == path {
+      rival[..path.size + 1] == path + [rival[path.size]]
+        and if rival[path.size] is some(taker) { candidates.has(taker) }
+    }
+  } by {
+    start_is_in_room(steps, rival, path.size + 1)
+    prove rival[..path.size + 1] == path + [rival[path.size]]
+    one_more_step(steps, path, rival[path.size])
+  }
+}
+
+proof fn unbeaten_is_most(jobs: [Job], reporters: [Workload], steps: [Step], count: Int) {
+  require is_in_order(jobs), are_steps(steps, jobs, reporters)
+  claim if is_unbeaten(steps, [], count) { is_most(jobs, reporters, count) }
+
+  prove every rival: List<Size?> {
+    if rival.size == jobs.size and fits(jobs, reporters, rival) { is_in_room(steps, rival) }
+  } by {
+    rooms_decide(jobs, reporters, steps, rival)
+  }
+}
+
+proof fn most_in_any_order(jobs: [Job], reporters: [Workload], order: [Int], count: Int) {
+  require is_permutation(order, range_list(0, jobs.size))
+  require order.size == jobs.size, every at in order { 0 <= at < jobs.size }
+  claim if is_most(order.map(at => jobs[at]), reporters, count) { is_most(jobs, reporters, count) }
+
+  prove every rival: List<Size?> {
+    if is_most(order.map(at => jobs[at]), reporters, count)
+        and rival.size == jobs.size
+        and fits(jobs, reporters, rival) {
+      placed_on(rival) <= count
+    }
+  } by {
+    order_is_ignored(jobs, reporters, rival, order)
+  }
 }
