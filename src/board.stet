@@ -214,18 +214,19 @@ pub fn Board.is_well_formed(self, change: Reassignment) -> Bool {
   }
 }
 
+// Everyone who receives a story could finish all of their work in time.
+pub spec fn Board.is_in_time(self, change: Reassignment, now: Minute) -> Bool {
+  every _, taker in change.takers {
+    @reporters.get(taker) is some(reporter)
+      and is_feasible(reporter.shift, jobs_of(reassigned(@stories, change), taker), now)
+  }
+}
+
 // Carries out all of a reassignment, or else none of it.
 pub fn Board.reassign(edit self, change: Reassignment, now: Minute) {
   require @is_well_formed(change)
 
-  // It's accepted exactly when everyone who receives a story can finish all of their work in time.
-  claim succeeds == every _, taker in change.takers {
-    is_feasible(
-      (old @reporters).at(taker).shift,
-      jobs_of(reassigned(old @stories, change), taker),
-      now,
-    )
-  }
+  claim succeeds == (old self).is_in_time(change, now)
 
   claim if succeeds {
     identical(@stories, reassigned(old @stories, change))

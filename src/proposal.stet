@@ -1,8 +1,10 @@
 // Who would take each of a departing reporter's stories. The board doesn't change until the editor
 // accepts it.
-import idmap { Id }
+part proofs/proposal
+
+import idmap { Id, IdMap }
 import ./board { Board, Reassignment, Reporter, Story, jobs_of, reassigned }
-import ./capacity { Minute, is_feasible }
+import ./capacity { Job, Minute, Workload, feasible_at_every_minute, is_feasible, work_due_by }
 import ./outlook { Outlook, Row, can_be_taken }
 import ./planner
 
@@ -20,17 +22,50 @@ pub type Origin =
   | adjusted
 
 pub fn Proposal.new(desk: Board, leaver: Id<Reporter>, now: Minute) -> Proposal {
+  claim result.leaver == leaver and result.origin is not :adjusted
+
+  // If it's accepted in this minute, the board won't refuse it.
+  claim desk.is_well_formed(result.reassignment()) and desk.is_in_time(result.reassignment(), now)
+
+  // No departure that the board would accept finds takers for more of the stories.
+  claim if result.origin is :best {
+    places_most(desk, leaver, now, placed_by(desk, leaver, result.reassignment()))
+  }
+
   stories = desk.in_deadline_order(desk.stories_reported_by(leaver))
   staying = desk.workloads_after(Reassignment { takers: Map(), leaver }, now)
   found = planner.plan(stories.map(id => desk.stories.at(id).brief.job()), staying.values())
 
+  proof no_repeats(desk.stories, leaver, stories)
   reporters = staying.keys()
   var takers = Map<Id<Story>, Id<Reporter>>()
   for at, story in stories {
+    invariant every id, _ in takers { stories[..at].has(id) }
+    invariant agree(stories[..at], reporters, found.takers[..at], Reassignment { takers, leaver })
+
+    prove not stories[..at].has(story)
     if found.takers[at] is some(position) { takers[story] = reporters[position] }
   }
 
+  proof plan_is_a_departure(desk, leaver, now, stories, staying, found.takers, Reassignment {
+    takers,
+    leaver,
+  })
+
+  proof most_of_any_departure(desk, leaver, now, stories, staying, planner.placed_on(found.takers))
   Proposal { leaver, takers, origin: if found.is_best { :best } else { :best_found } }
+}
+
+spec fn places_most(desk: Board, leaver: Id<Reporter>, now: Minute, count: Int) -> Bool {
+  every rival: Reassignment {
+    if rival.leaver == leaver and desk.is_well_formed(rival) and desk.is_in_time(rival, now) {
+      placed_by(desk, leaver, rival) <= count
+    }
+  }
+}
+
+spec fn placed_by(desk: Board, leaver: Id<Reporter>, change: Reassignment) -> Int {
+  desk.stories.ids().count(id => desk.stories.get(id)?.reporter == leaver and change.takers.has(id))
 }
 
 pub fn Proposal.reassignment(self) -> Reassignment {
