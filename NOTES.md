@@ -35,7 +35,8 @@
 - An adjustment may overload someone, but the proposal can't be accepted until it fits. It's judged
   at the minute that it's accepted, and isn't made again just because time has passed.
 - While a proposal is open, a cut, a new deadline or any other edit takes effect at once, and stays
-  if the departure is canceled. The proposal is then made again, unless it has been adjusted.
+  if the departure is canceled. The proposal is then made again, unless it has been adjusted, or the
+  edit was only to notes or to editors, which can't change who has time.
 - A proposal that hasn't been accepted is dropped when the board closes.
 - A reporter whose shift is over stays on the board, with no capacity, until they leave by `l`.
 - Only one copy of the program can have a board open. Edit board.json by hand only while none has.

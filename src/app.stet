@@ -3,7 +3,7 @@
 import idmap { Id }
 import unicode
 import ./action { Action }
-import ./board { Board, Brief, Editor, Reassignment, Reporter, Story }
+import ./board { Board, Brief, Editor, Reassignment, Reporter, Story, has_same_hours }
 import ./capacity { Minute }
 import ./form { Form }
 import ./outlook { Outlook }
@@ -30,18 +30,37 @@ pub type App {
   pub readonly revision: Int = 0,
   pub save_problem: Text? = none,
 }
+  // The flags are never out of date. `perform` refreshes them after these two helpers.
+  claim every method except [apply, set_reporter] {
+    if identical(old @outlook, outlook_for(old @desk, old @proposal, old @clock.now)) {
+      identical(@outlook, outlook_for(@desk, @proposal, @clock.now))
+    }
+  }
+
+fn outlook_for(desk: Board, proposal: Proposal?, now: Minute) -> Outlook {
+  claim identical(
+    result,
+    if proposal is some(proposed) { proposed.outlook(desk, now) } else { Outlook(desk, now) },
+  )
+
+  if proposal is some(proposed) { proposed.outlook(desk, now) } else { Outlook(desk, now) }
+}
 
 pub type Dialog = form(Form) | picker(Picker) | confirm_cut(Id<Story>)
 
 pub data EditorRow { editor: Id<Editor>, story_count: Size }
 
 pub fn App.new(take desk: Board, take clock: WallClock) -> App {
+  claim identical(result.outlook, outlook_for(result.desk, result.proposal, result.clock.now))
+
   var made = App { desk, clock, outlook: Outlook { rows: [], workloads: Map() } }
   made.refresh()
   made
 }
 
 pub fn App.set_time(edit self, now: Minute) {
+  claim @clock.now == now and identical(@desk, old @desk) and identical(@proposal, old @proposal)
+
   if now == @clock.now { return }
   @clock.now = now
   @refresh()
@@ -50,12 +69,7 @@ pub fn App.set_time(edit self, now: Minute) {
 // The selection stays on its story, even if that moves in the table.
 fn App.refresh(edit self) {
   selected = @selected_story()
-  @outlook = if @proposal is some(proposed) {
-    proposed.outlook(@desk, @clock.now)
-  } else {
-    Outlook(@desk, @clock.now)
-  }
-
+  @outlook = outlook_for(@desk, @proposal, @clock.now)
   @reporters =
     @outlook.workloads.keys().sorted_by(id => unicode.name_key(@desk.reporters.at(id).name))
   @editors = @desk.editors.by_id.ids()
@@ -99,6 +113,14 @@ pub fn App.perform(edit self, action: Action) {
     action.may_be_refused() and identical(@desk, old @desk)
   }
 
+  // A proposal is fresh when it's made. Until it's adjusted, it's made again whenever anyone's
+  // hours or work change.
+  claim if @proposal is some(proposed) and proposed.origin is not :adjusted {
+    if action is :begin_departure(_) | :propose_again or not has_same_hours(old @desk, @desk) {
+      proposed.is_fresh(@desk, @clock.now)
+    }
+  }
+
   before = @dialog.take()
   @apply(action) catch e {
     @dialog = before
@@ -130,6 +152,12 @@ fn App.apply(edit self, action: Action) {
   } else {
     action.may_be_refused() and identical(@desk, old @desk)
   }
+
+  claim if fails {
+    identical(@proposal, old @proposal) and identical(@outlook, old @outlook)
+  }
+
+  claim identical(@clock, old @clock) and @revision == old @revision
 
   match action {
     :go_to(story) => @select(story)

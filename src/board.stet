@@ -101,6 +101,18 @@ pub spec fn is_reassigned(before: Board, after: Board, change: Reassignment) -> 
     }
 }
 
+// The same people have the same shifts and the same work, which is due at the same times.
+pub spec fn has_same_hours(before: Board, after: Board) -> Bool {
+  every id: Id<Reporter> {
+    after.reporters.get(id)?.shift == before.reporters.get(id)?.shift
+  } and every id: Id<Story> { assignment(after, id) == assignment(before, id) }
+}
+
+spec fn assignment(desk: Board, id: Id<Story>) -> (Id<Reporter>, Minute, Work)? {
+  story = try desk.stories.get(id)
+  (try story.reporter, story.brief.deadline, story.brief.work)
+}
+
 pub fn Board.add_editor(edit self, take editor: Editor) -> Id<Editor> {
   claim if succeeds {
     not (old @editors).has(result) and changes_only_editor(old self, self, result, old editor)

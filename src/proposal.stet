@@ -22,15 +22,7 @@ pub type Origin =
   | adjusted
 
 pub fn Proposal.new(desk: Board, leaver: Id<Reporter>, now: Minute) -> Proposal {
-  claim result.leaver == leaver and result.origin is not :adjusted
-
-  // If it's accepted in this minute, the board won't refuse it.
-  claim desk.is_well_formed(result.reassignment()) and desk.is_in_time(result.reassignment(), now)
-
-  // No departure that the board would accept finds takers for more of the stories.
-  claim if result.origin is :best {
-    places_most(desk, leaver, now, placed_by(desk, leaver, result.reassignment()))
-  }
+  claim result.leaver == leaver and result.is_fresh(desk, now)
 
   stories = desk.in_deadline_order(desk.stories_reported_by(leaver))
   staying = desk.workloads_after(Reassignment { takers: Map(), leaver }, now)
@@ -56,6 +48,16 @@ pub fn Proposal.new(desk: Board, leaver: Id<Reporter>, now: Minute) -> Proposal 
   Proposal { leaver, takers, origin: if found.is_best { :best } else { :best_found } }
 }
 
+// The board would accept it in this minute. If it says that it's best, no departure that the board
+// would accept finds takers for more of the stories.
+pub spec fn Proposal.is_fresh(self, desk: Board, now: Minute) -> Bool {
+  change = Reassignment { takers: @takers, leaver: @leaver }
+  @origin is not :adjusted
+    and desk.is_well_formed(change)
+    and desk.is_in_time(change, now)
+    and (@origin is not :best or places_most(desk, @leaver, now, placed_by(desk, @leaver, change)))
+}
+
 spec fn places_most(desk: Board, leaver: Id<Reporter>, now: Minute, count: Int) -> Bool {
   every rival: Reassignment {
     if rival.leaver == leaver and desk.is_well_formed(rival) and desk.is_in_time(rival, now) {
@@ -75,12 +77,26 @@ pub fn Proposal.reassignment(self) -> Reassignment {
 // This may overload the taker, as half of a swap does. The board refuses the proposal if that
 // lasts.
 pub fn Proposal.set_taker(edit self, story: Id<Story>, taker: Id<Reporter>?) {
+  claim @leaver == old @leaver and @origin is :adjusted
+  claim every id: Id<Story> {
+    @takers.get(id) == if id == story { taker } else { (old @takers).get(id) }
+  }
+
   if taker is some(reporter) { @takers[story] = reporter } else { _ = @takers.swap_remove(story) }
   @origin = :adjusted
 }
 
 // Catches up with a change to the board. The editor's own choices are kept if they've made any.
 pub fn Proposal.refresh(edit self, desk: Board, now: Minute) {
+  claim @leaver == old @leaver
+  claim if (old @origin) is :adjusted {
+    @origin is :adjusted and every id: Id<Story> {
+      @takers.get(id) == if desk.stories.has(id) { (old @takers).get(id) } else { none }
+    }
+  } else {
+    @is_fresh(desk, now)
+  }
+
   if @origin is :adjusted {
     @takers.retain((story, _) => desk.stories.has(story))
   } else {

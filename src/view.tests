@@ -144,6 +144,26 @@ test "a flagged story can be cut, or placed by moving its deadline" {
   expect shows(desk.press("xy"), "Stories with a taker: 2 of 2.")
 }
 
+test "an open proposal is made again when anyone's hours or work change" {
+  var desk = Driver(sample.desk())
+  expect shows(desk.press("lan\r/mayor\r"), "Mayor profile 17:00 4h - Edna ! no one can")
+  keys = each("RDee\r9-17\r", "\ts17\r", "h0:30\r")
+  expect shows(desk.press(keys), "Stories with a taker: 3 of 3.")
+}
+
+test "an open proposal drops a taker whose shift is cut short" {
+  var desk = Driver(sample.desk())
+  expect shows(desk.press("lan\r\t{down}s11\r"), "Council budget 13:00 1h30m Bo Edna on time")
+  expect not shows(desk.press("y"), "Refused") and desk.state.proposal is none
+}
+
+test "a proposal that has been adjusted keeps its takers when a reporter arrives" {
+  var desk = Driver(sample.desk())
+  screen = desk.press("lan\ruRDee\r9-17\r")
+  expect shows(screen, "Harbor fire 11:00 1h - Edna open")
+  expect shows(screen, "Council budget 13:00 1h30m Cy Edna on time")
+}
+
 test "the last reporter can leave" {
   var desk = Driver(sample.desk())
   expect shows(desk.press("lcy\r"), "Cy is leaving. They have no stories.")
