@@ -1,24 +1,31 @@
 // Presses keys at random, and checks the rules in NOTES.md after each. The sums here are written
 // from the spec, and use none of the program's.
 import idmap { Id }
+import ./app { App }
 import ./board { Board, Brief, Reporter, Story }
 import ./capacity { Minute }
-import ./driver { Driver, down, escape }
+import ./driver { Driver, down, escape, shows }
+import ./outlook { Status }
 import ./sample
+import ./saved
 
 type Choice = Int where 0 <= it <= 2
 
 type Step =
   | move_down
+  | move_up
   | assign(Choice)
   | unassign
   | change_editor(Choice)
   | bump
   | bump_back
   | set_hours(Choice)
+  | set_deadline(Choice)
+  | set_title
   | cut
   | new_story(Choice, Choice)
   | new_reporter(Choice)
+  | set_shift(Choice, Choice)
   | remove_editor(Choice)
   | leave(Choice)
   | accept
@@ -31,16 +38,20 @@ fn pick(row: Choice) -> Text { "{down.repeat(row)}\r" }
 fn keys_for(step: Step, in_proposal: Bool) -> Text {
   match step {
     :move_down => down
+    :move_up => "\x1b[A"
     :assign(row) => "a{pick(row)}"
     :unassign => "u"
     :change_editor(row) => "e{pick(row)}"
     :bump => "b"
     :bump_back => "B"
     :set_hours(hours) => "h{hours}:30\r"
+    :set_deadline(hours) => "d+{hours}:30\r"
+    :set_title => "t!\r"
     :cut => "x"
     :new_story(_, _) | :leave(_) if in_proposal => ""  // n and l aren't keys there.
     :new_story(due, hours) => "n+\r+{due + 1}h\r{hours}:20\r\r"
     :new_reporter(start) => "R{start}\r{start + 9}-16\r"
+    :set_shift(row, end) => "\t{down.repeat(row)}s{11 + 3 * end}\r"
     :remove_editor(row) => "\t\t{down.repeat(row)}x\t"
     :leave(row) => "l{pick(row)}"
     :accept => "y"
@@ -50,10 +61,19 @@ fn keys_for(step: Step, in_proposal: Bool) -> Text {
   }
 }
 
-fn can_finish(desk: Board, reporter: Id<Reporter>, extra: [Brief], now: Minute) -> Bool {
-  shift = desk.reporters.at(reporter).shift
-  var briefs =
-    desk.stories.values.filter(story => story.reporter == reporter).map(story => story.brief)
+// Returns a reporter's stories, counting those that an open proposal would give them.
+fn briefs_of(state: App, reporter: Id<Reporter>) -> List<Brief> {
+  state.desk.stories.ids()
+    .filter(
+      id => state.desk.stories.at(id).reporter == reporter
+        or state.proposal?.takers.get(id) == reporter
+    )
+    .map(id => state.desk.stories.at(id).brief)
+}
+
+fn can_finish(state: App, reporter: Id<Reporter>, extra: [Brief], now: Minute) -> Bool {
+  shift = state.desk.reporters.at(reporter).shift
+  var briefs = briefs_of(state, reporter)
   briefs.extend(extra)
 
   var clock: Int = max(now, shift.start)
@@ -65,6 +85,16 @@ fn can_finish(desk: Board, reporter: Id<Reporter>, extra: [Brief], now: Minute) 
   true
 }
 
+// Returns by how many minutes a reporter will miss this deadline.
+fn minutes_short(state: App, reporter: Id<Reporter>, deadline: Minute, now: Minute) -> Int {
+  shift = state.desk.reporters.at(reporter).shift
+  due = briefs_of(state, reporter).filter(brief => brief.deadline <= deadline)
+  max(
+    0,
+    due.sum(brief => Int(brief.work)) - max(0, min(deadline, shift.end) - max(now, shift.start)),
+  )
+}
+
 fn check_links(desk: Board) {
   for story in desk.stories.values {
     expect desk.editors.has(story.editor)
@@ -72,56 +102,145 @@ fn check_links(desk: Board) {
   }
 }
 
-fn check_change(before: Board, after: Board, step: Step, now: Minute) {
-  for id in before.stories.ids() {
-    was = before.stories.at(id)
-    story = after.stories.get(id) else {
-      expect step is :cut
-      continue
-    }
+// Returns what the selected story's brief should be after this step.
+fn edited(brief: Brief, step: Step, now: Minute) -> Brief {
+  match step {
+    :bump => Brief { ..brief, deadline: brief.deadline + 15 }
+    :bump_back => Brief { ..brief, deadline: brief.deadline - 15 }
+    :set_hours(hours) => Brief { ..brief, work: hours * 60 + 30 }
+    :set_deadline(hours) => Brief { ..brief, deadline: now + hours * 60 + 30 }
+    :set_title => Brief { ..brief, title: "{brief.title}!" }
+    else => brief
+  }
+}
+
+fn check_change(before: App, after: App, step: Step, now: Minute) {
+  for id in before.desk.stories.ids() {
+    was = before.desk.stories.at(id)
+    is_selected = id == before.selected_story()
+    expect after.desk.stories.has(id) == not (is_selected and step is :cut)
+    story = after.desk.stories.get(id) else continue
+    expect story.brief == if is_selected { edited(was.brief, step, now) } else { was.brief }
+    expect story.editor == was.editor or (is_selected and step is :change_editor(_))
 
     if story.reporter == was.reporter { continue }
     if story.reporter is some(taker) { expect can_finish(after, taker, [], now) }
     if step is :accept {
-      expect was.reporter is some(leaver) and not after.reporters.has(leaver)
+      expect was.reporter is some(leaver) and not after.desk.reporters.has(leaver)
+      expect story.reporter == before.proposal?.takers.get(id)
+    } else {
+      expect is_selected and step is :assign(_) | :unassign and before.proposal is none
     }
   }
 }
 
-fn check_flags(desk: Driver) {
-  shown = desk.state.desk
-  for row in desk.state.outlook.rows {
-    story = shown.stories.at(row.story)
-    if story.reporter is not none { continue }
-    is_possible =
-      shown.reporters.by_id.ids().any(id => can_finish(shown, id, [story.brief], desk.now))
-    expect row.status.is_flagged() == not is_possible
+fn expected_status(state: App, id: Id<Story>, now: Minute) -> Status {
+  story = state.desk.stories.at(id)
+  reporter = (if state.proposal is some(proposed) {
+    proposed.takers.get(id)
+  } else {
+    story.reporter
+  }) else {
+    staying = state.desk.reporters.by_id.ids().filter(other => other != state.proposal?.leaver)
+    is_possible = staying.any(other => can_finish(state, other, [story.brief], now))
+    return if is_possible { :open } else { :no_taker }
+  }
+
+  // A proposal flags a story if its taker would be late for anything.
+  judged: List<Brief> = if state.proposal is none {
+    [story.brief]
+  } else {
+    briefs_of(state, reporter)
+  }
+
+  short = judged.map(brief => minutes_short(state, reporter, brief.deadline, now)).max() else 0
+  if short > 0 { :short(short) } else { :on_time }
+}
+
+fn check_flags(state: App, screen: Str, now: Minute) {
+  listed = state.desk.stories.ids().filter(
+    id => state.proposal is none or state.desk.stories.at(id).reporter == state.proposal?.leaver
+  )
+  expect state.outlook.rows.size == listed.size
+  for id in listed {
+    expect state.outlook.rows.first_where(row => row.story == id)?.status
+      == expected_status(state, id, now)
+  }
+
+  flagged = listed.count(id => expected_status(state, id, now) is :short(_) | :no_taker)
+  expect if flagged > 0 {
+    shows(screen, "desk {flagged} flagged")
+  } else {
+    not shows(screen, "flagged")
   }
 }
 
-test "the rules hold whatever keys are pressed" (steps: List<Step>) {
+// The board never refuses a fresh proposal, and no story that it leaves over could be added.
+fn check_fresh(state: App) {
+  expect state.outlook.rows.all(row => row.status is :on_time | :no_taker)
+  var accepted = copy state
+  accepted.perform(:accept_proposal)
+  expect accepted.proposal is none
+}
+
+fn hours_on(desk: Board) -> (List<Reporter>, List<(Minute, Int)>) {
+  assigned = desk.stories.values.filter(story => story.reporter is not none)
+  (
+    desk.reporters.by_id.values,
+    assigned.map(story => (story.brief.deadline, Int(story.brief.work))),
+  )
+}
+
+// Ids aren't saved, so this names the people.
+fn as_listed(desk: Board) -> List<(Brief, Text, Text?)> {
+  desk.stories.values.map(
+    story => (
+      story.brief,
+      desk.editors.at(story.editor).name,
+      story.reporter.map(id => desk.reporters.at(id).name),
+    )
+  )
+}
+
+fn check_saving(desk: Board) {
+  again = saved.decode(saved.encode(desk).bytes)
+  expect as_listed(again) == as_listed(desk)
+  expect again.reporters.by_id.values == desk.reporters.by_id.values
+  expect again.editors.by_id.values == desk.editors.by_id.values
+}
+
+fn take_step(edit desk: Driver, step: Step) {
+  before = desk.state
+  if step is :wait(length) { desk.now += [1, 15, 90][length] }
+  var screen = desk.press(keys_for(step, desk.state.proposal is not none))
+  if desk.state.dialog is some(open) {
+    screen = desk.press(if open is :confirm_cut(_) { "y" } else { escape })
+  }
+
+  if step is :set_shift(_, _) { screen = desk.press("\t\t") }
+
+  after = desk.state
+  expect not desk.session.take_hand_over()
+  check_links(after.desk)
+  check_change(before, after, step, desk.now)
+  check_flags(after, screen, desk.now)
+  check_saving(after.desk)
+
+  proposed = after.proposal else return
+  is_remade = proposed.origin is not :adjusted and hours_on(after.desk) != hours_on(before.desk)
+  if before.proposal is none or step is :propose_again or is_remade { check_fresh(after) }
+}
+
+test "the rules hold whatever keys are pressed" (steps: List<Step>, leaver: Choice?) {
   set_time_limit(120s)
   var desk = Driver(sample.desk())
-  for step in steps.first_items(30) {
-    before = desk.state.desk
-    if step is :wait(length) { desk.now += [1, 15, 90][length] }
-    _ = desk.press(keys_for(step, desk.state.proposal is not none))
-    if desk.state.dialog is some(open) {
-      _ = desk.press(if open is :confirm_cut(_) { "y" } else { escape })
-    }
-
-    expect not desk.session.take_hand_over()
-    check_links(desk.state.desk)
-    check_change(before, desk.state.desk, step, desk.now)
-    if desk.state.proposal is none {
-      check_flags(desk)
-    } else if step is :propose_again {
-      // The board never refuses a fresh proposal.
-      var accepted = copy desk.state
-      accepted.perform(:accept_proposal)
-      expect accepted.proposal is none
-    }
+  for id in desk.state.desk.stories.ids() {
+    desk.state.perform(:set_notes(id, "Call {id.number()}"))
   }
+
+  // Few runs would get far into a departure by chance.
+  if leaver is some(row) { take_step(edit desk, :leave(row)) }
+  for step in steps.first_items(30) { take_step(edit desk, step) }
 }
 
 test "no key causes a panic, at any size of screen" (choices: List<u8>, columns: u8, rows: u8) {
