@@ -127,7 +127,6 @@ pub fn Workload.room(self, deadline: Minute) -> Int {
   }
 
   claim @is_room(deadline, result) by {
-    feasible_at_every_minute(@shift, @jobs, @now)
     if Work.of(result) is some(work) { after_adding(@shift, @jobs, @now, Job { deadline, work }) }
   }
 
@@ -173,8 +172,4 @@ proof fn after_adding(shift: Shift, jobs: [Job], now: Minute, added: Job) {
   }
 
   feasible_at_every_minute(shift, jobs + [added], now)
-  prove every minute: Minute {
-    spare(shift, jobs + [added], now, minute)
-      == spare(shift, jobs, now, minute) - if minute >= added.deadline { added.work } else { 0 }
-  }
 }

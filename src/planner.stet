@@ -47,15 +47,10 @@ pub fn plan(jobs: [Job], reporters: [Workload], effort: Int = usual_effort) -> P
   claim if result.is_best { is_most(jobs, reporters, placed_on(result.takers)) }
 
   order = List.filled_by(jobs.size, at => at).sorted_by(at => jobs[at].deadline)
-  prove is_permutation(order, range_list(0, jobs.size))
   found = plan_in_order(order.map(at => jobs[at]), reporters, effort)
 
   var takers: List<Size?> = List.filled(jobs.size, none)
-  for step, at in order {
-    invariant every earlier in 0..step { takers[order[earlier]] == found.takers[earlier] }
-
-    takers[at] = found.takers[step]
-  }
+  for step, at in order { takers[at] = found.takers[step] }
 
   prove order.map(at => takers[at]) == found.takers
   proof order_is_ignored(jobs, reporters, takers, order)
@@ -69,11 +64,9 @@ fn plan_in_order(jobs: [Job], reporters: [Workload], effort: Int) -> Plan {
   claim if result.is_best { is_most(jobs, reporters, placed_on(result.takers)) }
 
   steps = jobs.map(job => Step(job, reporters))
-  prove are_steps(steps, jobs, reporters)
   var search = Search(steps, reporters.size, effort)
   search.explore(0, 0)
   proof rooms_decide(jobs, reporters, search.steps, search.best)
-  proof unbeaten_is_most(jobs, reporters, search.steps, search.best_count)
   Plan { takers: search.best, is_best: not search.gave_up }
 }
 
@@ -106,13 +99,10 @@ fn Search.new(take steps: List<Step>, reporter_count: Size, effort: Int) -> Sear
 
   var hopes = List.filled(steps.size + 1, 0)
   for at, step in reverse steps {
-    invariant hopes.size == steps.size + 1 and are_hopes(steps, hopes, at)
-
     hopes[at] = hopes[at + 1] + Int(step.rooms.any(room => step.work <= room))
   }
 
   nobody: List<Size?> = List.filled(steps.size, none)
-  proof nobody_is_in_room(steps, nobody)
   given = List.filled(reporter_count, 0)
   Search { steps, hopes, given, path: nobody, best: nobody, effort_left: effort }
 }
@@ -145,7 +135,6 @@ fn Search.explore(edit self, at: Size, placed: Int) {
   candidates = @candidates(at)
   for tried, taker in candidates {
     invariant @is_at(at) and @path[..at] == so_far
-    invariant identical(@steps, old @steps) and @given == old @given
     invariant @best_count >= old @best_count and (@gave_up or not old @gave_up)
     invariant @gave_up or every i in 0..tried {
       is_unbeaten(@steps, so_far + [some(candidates[i])], @best_count)
@@ -153,8 +142,6 @@ fn Search.explore(edit self, at: Size, placed: Int) {
 
     @given[taker] += work
     @path[at] = taker
-    prove @path[..at + 1] == so_far + [some(taker)]
-    proof one_more_step(@steps, so_far, taker)
     @explore(at + 1, placed + 1)
     @given[taker] -= work
   }

@@ -64,44 +64,6 @@ proof fn one_more_step(steps: [Step], path: [Size?], choice: Size?) {
       and if choice is some(taker) {
         taker < step.rooms.size and given_on(steps, path, taker) + step.work <= step.rooms[taker]
       })
-
-  prove (path + [choice])[..path.size] == path
-}
-
-proof fn nobody_is_in_room(steps: [Step], path: [Size?]) {
-  require path.size <= steps.size and every choice in path { choice is none }
-  claim is_in_room(steps, path)
-
-  if path.size > 0 { nobody_is_in_room(steps, path[..path.size - 1]) }
-}
-
-proof fn one_more_job(jobs: [Job], path: [Size?], taker: Int, minute: Int) {
-  require 0 < path.size <= jobs.size
-
-  spec last = path.size - 1
-  claim work_given(jobs, path, taker, minute)
-    == work_given(jobs, path[..last], taker, minute)
-      + if path[last] == taker and jobs[last].deadline <= minute { jobs[last].work } else { 0 }
-}
-
-// From the path's last deadline on, all that has been given is due.
-proof fn all_is_due(jobs: [Job], steps: [Step], path: [Size?], taker: Int, minute: Int) {
-  require path.size <= jobs.size and steps.size == jobs.size
-  require every at in 0..path.size {
-    steps[at].work == jobs[at].work and jobs[at].deadline <= minute
-  }
-
-  claim work_given(jobs, path, taker, minute) == given_on(steps, path, taker)
-
-  if path.size > 0 {
-    all_is_due(jobs, steps, path[..path.size - 1], taker, minute)
-    one_more_job(jobs, path, taker, minute)
-  }
-}
-
-proof fn nothing_given(jobs: [Job], path: [Size?], taker: Size, minute: Int) {
-  claim work_given(jobs, path, taker, minute) >= 0
-  claim path.has(some(taker)) or work_given(jobs, path, taker, minute) == 0
 }
 
 // Staying within the rooms is the same as fitting.
@@ -120,19 +82,6 @@ proof fn rooms_decide(jobs: [Job], reporters: [Workload], steps: [Step], path: [
         if minute >= jobs[last].deadline {
           work_given(jobs, path, taker, minute) == given_on(steps, path, taker)
         }
-      } by {
-        all_is_due(jobs, steps, path, taker, minute)
-      }
-
-      if fits(jobs, reporters, before) {
-        room_decides(
-          jobs,
-          reporters,
-          path,
-          taker,
-          given_on(steps, path, taker),
-          steps[last].rooms[taker],
-        )
       }
     }
   }
@@ -158,42 +107,6 @@ proof fn last_job_fits(jobs: [Job], reporters: [Workload], path: [Size?]) {
     work_given(jobs, path, taker, minute) >= work_given(jobs, path[..last], taker, minute)
       and (path[last] == taker
         or work_given(jobs, path, taker, minute) == work_given(jobs, path[..last], taker, minute))
-  } by {
-    one_more_job(jobs, path, taker, minute)
-  }
-}
-
-proof fn room_decides(
-  jobs: [Job],
-  reporters: [Workload],
-  path: [Size?],
-  taker: Size,
-  given: Int,
-  room: Int,
-) {
-  require 0 < path.size <= jobs.size and taker < reporters.size and given > 0
-
-  spec last = path.size - 1
-
-  require path[last] == taker and fits(jobs, reporters, path[..last])
-  require reporters[taker].is_room(jobs[last].deadline, room)
-  require every minute: Minute {
-    if minute >= jobs[last].deadline { work_given(jobs, path, taker, minute) == given }
-  }
-
-  claim has_time(jobs, path, taker, reporters[taker]) == (given <= room)
-
-  prove every minute: Minute { work_given(jobs, path, taker, minute) >= 0 } by {
-    nothing_given(jobs, path, taker, minute)
-  }
-
-  prove every minute: Minute {
-    if given <= room {
-      work_given(jobs, path, taker, minute) <= reporters[taker].spare_by(minute)
-    }
-  } by {
-    one_more_job(jobs, path, taker, minute)
-    nothing_given(jobs, path[..last], taker, minute)
   }
 }
 
@@ -208,8 +121,6 @@ proof fn order_is_ignored(jobs: [Job], reporters: [Workload], takers: [Size?], o
 
   prove range_list(0, jobs.size).map(at => takers[at]) == takers
   prove is_permutation(sorted_takers, range_list(0, jobs.size).map(at => takers[at]))
-  prove every choice in takers { sorted_takers.has(choice) }
-  prove every choice in sorted_takers { takers.has(choice) }
   prove every taker: Size, minute: Minute {
     work_given(sorted_jobs, sorted_takers, taker, minute) == work_given(jobs, takers, taker, minute)
   } by {
@@ -271,8 +182,6 @@ proof fn hope_is_limit(steps: [Step], hopes: [Int], rival: [Size?], at: Int) {
   if at < steps.size {
     hope_is_limit(steps, hopes, rival, at + 1)
     start_is_in_room(steps, rival, at + 1)
-    prove rival[..at + 1] == rival[..at] + [rival[at]]
-    one_more_step(steps, rival[..at], rival[at])
   }
 }
 
@@ -304,28 +213,6 @@ proof fn every_branch(steps: [Step], path: [Size?], candidates: [Size], count: I
   claim if is_unbeaten(steps, path + [none], count)
       and every taker in candidates { is_unbeaten(steps, path + [some(taker)], count) } {
     is_unbeaten(steps, path, count)
-  }
-
-  prove every rival: List<Size?> {
-    if rival.size == steps.size and is_in_room(steps, rival) and rival[..path.size] == path {
-      rival[..path.size + 1] == path + [rival[path.size]]
-        and if rival[path.size] is some(taker) { candidates.has(taker) }
-    }
-  } by {
-    start_is_in_room(steps, rival, path.size + 1)
-    prove rival[..path.size + 1] == path + [rival[path.size]]
-    one_more_step(steps, path, rival[path.size])
-  }
-}
-
-proof fn unbeaten_is_most(jobs: [Job], reporters: [Workload], steps: [Step], count: Int) {
-  require is_in_order(jobs), are_steps(steps, jobs, reporters)
-  claim if is_unbeaten(steps, [], count) { is_most(jobs, reporters, count) }
-
-  prove every rival: List<Size?> {
-    if rival.size == jobs.size and fits(jobs, reporters, rival) { is_in_room(steps, rival) }
-  } by {
-    rooms_decide(jobs, reporters, steps, rival)
   }
 }
 

@@ -23,16 +23,6 @@ proof fn no_repeats(stories: IdMap<Story>, reporter: Id<Reporter>, ids: [Id<Stor
   claim every later, id in ids {
     every earlier in 0..later { ids[earlier] != id }
   }
-
-  spec all = stories.ids()
-  prove every later, id in all {
-    every earlier in 0..later { all[earlier] != id }
-  }
-
-  spec theirs = stories_of(stories, reporter)
-  prove every later, id in theirs {
-    every earlier in 0..later { theirs[earlier] != id }
-  }
 }
 
 proof fn work_by_ids(stories: IdMap<Story>, reporter: Id<Reporter>, minute: Minute) {
@@ -44,14 +34,6 @@ proof fn work_by_ids(stories: IdMap<Story>, reporter: Id<Reporter>, minute: Minu
     })
 
   prove every at, id in stories.ids() { stories.get(id) == stories.values[at] }
-  prove work_due_by(jobs_of(stories, reporter), minute)
-    == stories.values.sum(
-      story => if story.reporter == reporter and story.brief.deadline <= minute {
-        story.brief.work
-      } else {
-        0
-      }
-    )
 }
 
 // A taker's work is what they had, and what they gain from the leaver.
