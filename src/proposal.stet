@@ -123,7 +123,8 @@ pub fn Proposal.outlook(self, desk: Board, now: Minute) -> Outlook {
   }
 
   workloads = desk.workloads_after(@reassignment(), now)
-  rows = desk.in_deadline_order(desk.stories_reported_by(@leaver)).map(story => {
+  stories = desk.in_deadline_order(desk.stories_reported_by(@leaver))
+  rows = stories.map(story => {
     job = desk.stories.at(story).brief.job()
     taker = @takers.get(story)
       else return Row { story, status: outlook.unassigned_status(job, workloads) }
@@ -131,5 +132,7 @@ pub fn Proposal.outlook(self, desk: Board, now: Minute) -> Outlook {
     Row { story, status: if shortfall > 0 { :short(shortfall) } else { :on_time } }
   })
 
+  // Each row is for the story in its place, so none is left out.
+  prove rows.map(row => row.story) == stories
   Outlook { rows, workloads }
 }
