@@ -37,6 +37,9 @@ type State {
   rescued_draft: Path? = none,
 }
 
+// Only `run_pass`, which reads the clock, runs the view.
+claim never uses view.show except [run_pass]
+
 fn current_minute() -> Minute {
   times.minute_of(Clock.now()) else panic("the computer's clock is between 1970 and 9999")
 }
