@@ -231,12 +231,35 @@ fn take_step(edit desk: Driver, step: Step) {
   if before.proposal is none or step is :propose_again or is_remade { check_fresh(after) }
 }
 
-test "the rules hold whatever keys are pressed" (steps: List<Step>, leaver: Choice?) {
-  set_time_limit(120s)
+fn desk_with_notes() -> Driver {
   var desk = Driver(sample.desk())
   for id in desk.state.desk.stories.ids() {
     desk.state.perform(:set_notes(id, "Call {id.number()}"))
   }
+
+  desk
+}
+
+test "each key that edits a story changes only its own field, during a departure too" {
+  var desk = desk_with_notes()
+  if each(false, true) { take_step(edit desk, :leave(0)) }
+  edits: List<Step> = [
+    :bump,
+    :bump_back,
+    :set_hours(0),
+    :set_deadline(2),
+    :set_title,
+    :change_editor(1),
+    :assign(0),
+    :unassign,
+    :cut,
+  ]
+  for step in edits { take_step(edit desk, step) }
+}
+
+test "the rules hold whatever keys are pressed" (steps: List<Step>, leaver: Choice?) {
+  set_time_limit(120s)
+  var desk = desk_with_notes()
 
   // Few runs would get far into a departure by chance.
   if leaver is some(row) { take_step(edit desk, :leave(row)) }
