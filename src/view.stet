@@ -15,6 +15,8 @@ import ./tables { alarm, muted }
 const bump_minutes = 15
 
 pub fn show(edit state: App, now: Minute) {
+  claim state.clock.now == now
+
   // The timer's only job is to make the view run again, and see the new time.
   _ = ui.every("clock", 1s)
   state.set_time(now)
