@@ -1,4 +1,5 @@
-import ./board { Brief }
+import ./board { Brief, Editor }
+import ./capacity { Shift }
 import ./outlook { Status }
 import ./sample { at }
 
@@ -38,4 +39,29 @@ test "a change to the board is planned for again, unless the editor has made cho
   expect untouched.takers.size == 2
   expect summary(adjusted, desk, at(10)) == [("", :open), ("", :open)]
   expect desk.is_well_formed(adjusted.reassignment())
+}
+
+// Only Ann has time for the feature, and only if the eight briefs all go to the nine others.
+test "a long story isn't flagged because a short one went to the only reporter who can take it" {
+  var briefs =
+    List.filled_by(8, number => Brief { title: "Brief", deadline: at(11, 20 * number), work: 20 })
+  briefs.push(Brief { title: "Feature", deadline: at(18), work: 470 })
+
+  var desk = Board.new()
+  edna = desk.add_editor(Editor { name: "Edna" })
+  zelda = desk.add_reporter(Reporter { name: "Zelda", shift: Shift { start: at(0), end: at(18) } })
+  for brief in briefs {
+    story = desk.add_story(brief, edna)
+    desk.reassign(Reassignment { takers: Map.of_pairs([(story, zelda)]) }, at(0))
+  }
+
+  _ = desk.add_reporter(Reporter { name: "Ann", shift: Shift { start: at(10), end: at(18) } })
+  for number in 0..9 {
+    shift = Shift { start: at(10), end: at(14) }
+    _ = desk.add_reporter(Reporter { name: "Reporter {number}", shift })
+  }
+
+  proposed = Proposal(desk, zelda, at(10))
+  expect summary(proposed, desk, at(10)).last() == ("Ann", :on_time)
+  expect proposed.takers.size == 9
 }
