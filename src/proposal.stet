@@ -48,13 +48,14 @@ pub fn Proposal.new(desk: Board, leaver: Id<Reporter>, now: Minute) -> Proposal 
   Proposal { leaver, takers, origin: if found.is_best { :best } else { :best_found } }
 }
 
-// The board would accept it in this minute. If it says that it's best, no departure that the board
-// would accept finds takers for more of the stories.
+// The board would accept it in this minute. If it says that it's best, as it must for up to 20
+// stories, no departure that the board would accept finds takers for more of them.
 pub spec fn Proposal.is_fresh(self, desk: Board, now: Minute) -> Bool {
   change = Reassignment { takers: @takers, leaver: @leaver }
   @origin is not :adjusted
     and desk.is_well_formed(change)
     and desk.is_in_time(change, now)
+    and (@origin is :best or stories_of(desk.stories, @leaver).size > 20)
     and (@origin is not :best or places_most(desk, @leaver, now, placed_by(desk, @leaver, change)))
 }
 
