@@ -29,8 +29,6 @@
 - Two reporters can't share a name, whatever its case, and nor can two editors. Titles may repeat.
 - A proposal moves only the leaver's stories, and counts stories, not their hours, in placing as
   many as it can. It tries whoever has the most time first.
-- If there are too many ways to try, the proposal says so. Even then, no story that it leaves over
-  could be added to it.
 - A proposal may be accepted with stories that have no taker. They stay, with no reporter.
 - An adjustment may overload someone, but the proposal can't be accepted until it fits. It's judged
   at the minute that it's accepted, and isn't made again just because time has passed.

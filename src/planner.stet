@@ -1,11 +1,12 @@
 // Shares jobs among reporters so that as many as possible are finished in time.
 //
 // This is a kind of bin packing, so it takes a search.
-part proofs/planner
+part lookahead, proofs/lookahead, proofs/planner
 
 import ./capacity { Job, Minute, Work, Workload }
 
-// How many times the search may weigh a reporter for a job, which takes a fraction of a second.
+// How many times the search may weigh a reporter for a job before it looks ahead or gives up. That
+// takes a fraction of a second.
 const usual_effort = 5_000_000
 
 pub data Plan {
@@ -42,12 +43,18 @@ pub spec fn is_most(jobs: [Job], reporters: [Workload], count: Int) -> Bool {
   }
 }
 
-pub fn plan(jobs: [Job], reporters: [Workload], effort: Int = usual_effort) -> Plan {
+pub fn plan(
+  jobs: [Job],
+  reporters: [Workload],
+  effort: Int = usual_effort,
+  may_look_ahead: Bool = true,
+) -> Plan {
   claim result.takers.size == jobs.size and fits(jobs, reporters, result.takers)
   claim if result.is_best { is_most(jobs, reporters, placed_on(result.takers)) }
+  claim if may_look_ahead and jobs.size <= 20 { result.is_best }
 
   order = List.filled_by(jobs.size, at => at).sorted_by(at => jobs[at].deadline)
-  found = plan_in_order(order.map(at => jobs[at]), reporters, effort)
+  found = plan_in_order(order.map(at => jobs[at]), reporters, effort, may_look_ahead)
 
   var takers: List<Size?> = List.filled(jobs.size, none)
   for step, at in order { takers[at] = found.takers[step] }
@@ -58,14 +65,22 @@ pub fn plan(jobs: [Job], reporters: [Workload], effort: Int = usual_effort) -> P
   Plan { takers, is_best: found.is_best }
 }
 
-fn plan_in_order(jobs: [Job], reporters: [Workload], effort: Int) -> Plan {
+fn plan_in_order(jobs: [Job], reporters: [Workload], effort: Int, may_look_ahead: Bool) -> Plan {
   proved require is_in_order(jobs)
   claim result.takers.size == jobs.size and fits(jobs, reporters, result.takers)
   claim if result.is_best { is_most(jobs, reporters, placed_on(result.takers)) }
+  claim if may_look_ahead and jobs.size <= lookahead_limit { result.is_best }
 
   steps = jobs.map(job => Step(job, reporters))
   var search = Search(steps, reporters.size, effort)
   search.explore(0, 0)
+
+  // Looking ahead always finds the best plan, but most desks are settled sooner without it.
+  if search.gave_up and may_look_ahead and jobs.size <= lookahead_limit {
+    (search.looks_ahead, search.gave_up) = (true, false)
+    search.explore(0, 0)
+  }
+
   proof rooms_decide(jobs, reporters, search.steps, search.best)
   Plan { takers: search.best, is_best: not search.gave_up }
 }
@@ -91,6 +106,7 @@ type Search {
   best_count: Int = 0,
   effort_left: Int,
   gave_up: Bool = false,
+  looks_ahead: Bool = false,
 }
 
 fn Search.new(take steps: List<Step>, reporter_count: Size, effort: Int) -> Search {
@@ -115,16 +131,17 @@ fn Search.explore(edit self, at: Size, placed: Int) {
   claim identical(@steps, old @steps) and @given == old @given
   claim @best_count >= old @best_count and (@gave_up or not old @gave_up)
   claim @gave_up or is_unbeaten(@steps, (old @path)[..at], @best_count)
+  claim @looks_ahead == old @looks_ahead and if @looks_ahead { @gave_up == old @gave_up }
 
-  proof hopes_are_limits(@steps, @hopes, @path[..at])
-  if placed + @hopes[at] <= @best_count { return }
+  most = placed + @most_to_come(at)
+  if most <= @best_count { return }
   if at == @steps.size {
     (@best, @best_count) = (@path, placed)
     return
   }
 
   // The first plan is always finished, however little effort is allowed.
-  if @effort_left <= 0 and @best_count > 0 {
+  if @effort_left <= 0 and @best_count > 0 and not @looks_ahead {
     @gave_up = true
     return
   }
@@ -136,6 +153,7 @@ fn Search.explore(edit self, at: Size, placed: Int) {
   for tried, taker in candidates {
     invariant @is_at(at) and @path[..at] == so_far
     invariant @best_count >= old @best_count and (@gave_up or not old @gave_up)
+    invariant @looks_ahead == old @looks_ahead and if @looks_ahead { @gave_up == old @gave_up }
     invariant @gave_up or every i in 0..tried {
       is_unbeaten(@steps, so_far + [some(candidates[i])], @best_count)
     }
@@ -144,6 +162,7 @@ fn Search.explore(edit self, at: Size, placed: Int) {
     @path[at] = taker
     @explore(at + 1, placed + 1)
     @given[taker] -= work
+    if most <= @best_count { return }
   }
 
   @path[at] = none
@@ -151,6 +170,25 @@ fn Search.explore(edit self, at: Size, placed: Int) {
   proof one_more_step(@steps, so_far, none)
   @explore(at + 1, placed)
   proof every_branch(@steps, so_far, candidates, @best_count)
+}
+
+// Returns a limit on how many more jobs the current path can place. Looking ahead makes it exact,
+// so that the search never enters a dead end.
+fn Search.most_to_come(self, at: Size) -> Int {
+  proved require @is_at(at)
+  claim is_unbeaten(@steps, @path[..at], placed_on(@path[..at]) + result)
+
+  proof hopes_are_limits(@steps, @hopes, @path[..at])
+  if not @looks_ahead { return @hopes[at] }
+
+  rest = @steps[at..].map(step => Step {
+    work: step.work,
+    rooms: List.filled_by(@given.size, taker => step.rooms[taker] - @given[taker]),
+  })
+
+  most = most_placeable(rest, @given.size)
+  proof rest_is_limit(rest, @steps, @path[..at], most)
+  most
 }
 
 // Returns who can take this step's job. Whoever has the most time comes first, to spread the work.

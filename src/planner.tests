@@ -26,9 +26,10 @@ test "with nobody left, every job is left over" {
   expect plan([], [free_until(60)]) == Plan { takers: [], is_best: true }
 }
 
-test "a search that gives up says so" {
-  jobs = jobs_from([(60, 30), (120, 120)])
-  expect plan(jobs, [free_until(120), free_until(30)], effort: 0)
+test "a search that runs out of effort looks ahead if it may, and otherwise says that it gave up" {
+  (jobs, reporters) = (jobs_from([(60, 30), (120, 120)]), [free_until(120), free_until(30)])
+  expect plan(jobs, reporters, effort: 0) == Plan { takers: [1, 0], is_best: true }
+  expect plan(jobs, reporters, effort: 0, may_look_ahead: false)
     == Plan { takers: [0, none], is_best: false }
 }
 
@@ -81,7 +82,14 @@ test "a plan is acceptable, leaves out no job that fits, and is best if it says 
     )
   )
 
-  found = plan(jobs, workloads, effort else usual_effort)
+  // If the lookahead were too hopeful, plans would still be right, but could take hours.
+  steps = jobs.sorted_by(job => job.deadline).map(job => Step(job, workloads))
+  expect most_placeable(steps, people.size) == most_placed(jobs, people)
+
+  // It finds the same plan as a search that has time to try every way.
+  expect plan(jobs, workloads, effort else 0) == plan(jobs, workloads, may_look_ahead: false)
+
+  found = plan(jobs, workloads, effort else usual_effort, may_look_ahead: false)
   expect is_acceptable(jobs, people, found.takers)
   expect found.is_best or effort is not none
   if found.is_best {

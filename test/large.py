@@ -1,22 +1,13 @@
 #!/usr/bin/env python3
 """A reporter with 500 stories leaves a desk that has 100 others and 5,000 stories."""
 import collections
-import datetime
 import json
 import os
 import random
 import time
 
+from day import at
 from terminal import Board
-
-# The day begins in an hour, so the minutes that this test takes don't change anyone's capacity.
-start = datetime.datetime.now(datetime.timezone.utc).replace(second=0, microsecond=0)
-start += datetime.timedelta(hours=1)
-
-
-def at(minutes):
-    return (start + datetime.timedelta(minutes=minutes)).strftime("%Y-%m-%dT%H:%M:%SZ")
-
 
 rng = random.Random(1)
 names = [f"Reporter {n}" for n in range(100)]

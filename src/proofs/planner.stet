@@ -48,6 +48,7 @@ spec fn Search.is_at(self, at: Int) -> Bool {
     and is_in_room(@steps, @best)
     and @best_count == placed_on(@best)
     and are_hopes(@steps, @hopes, 0)
+    and (not @looks_ahead or @steps.size <= lookahead_limit)
 }
 
 proof fn one_more_step(steps: [Step], path: [Size?], choice: Size?) {
