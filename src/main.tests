@@ -88,3 +88,18 @@ test "a file that isn't a board is left alone" {
   expect main() == 1 and Log.lines.any(line => line.contains("isn't a valid board"))
   expect io.read_text("desk/board.json") == "shopping list"
 }
+
+test "a board whose file is removed while it's open is saved again when it closes" {
+  run_as_written()
+  Stdin.after(1s, "EEdna\r")
+  Stdin.after(3s, "q")
+  _ = tasks.all(
+    () => { expect main() == 0 },
+    () => {
+      _ = tasks.sleep(2s)
+      io.remove("desk/board.json")
+    },
+  )
+
+  expect saved_editors() == ["Edna"]
+}
