@@ -40,6 +40,8 @@
 - Only one copy of the program can have a board open. Edit board.json by hand only while none has.
 - A board.json that can't be read, or that breaks a rule, is left alone, and the program exits with 1.
 - A save that fails is shown and tried again. If it still fails at the end, the board is printed.
+- If board.json is missing when the board closes, it's written again. If it has been damaged since
+  the last save, it's left alone, the board is printed, and the program exits with 1.
 - If the user's editor fails after saving, the notes don't change, and the board says where the
   draft is.
 - If the board is stopped by a signal or a closed terminal while notes are open, the story gets what

@@ -88,9 +88,15 @@ fn run_on_screen(edit state: State) -> ui.Ending {
 }
 
 fn save_or_print(edit state: State) {
-  state.store.save(state.app.desk) catch e {
+  state.store.close(state.app.desk) catch e {
     Console.print(saved.encode(state.app.desk))
-    fail Failure { message: "can't save the board, so it's printed above: {e}" }
+    fail Failure {
+      message: match e {
+        io.Error(problem) => "can't save the board, so it's printed above: {problem}"
+        saved.Damaged(damage) =>
+          "board.json is no longer valid, so the board is printed above: {damage.reason}"
+      },
+    }
   }
 
   // The notes are safe now, so a draft that can't be removed is only litter.

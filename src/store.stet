@@ -38,3 +38,11 @@ pub fn Store.save(edit self, desk: Board) {
   io.save("{@folder}/board.json", contents)
   @contents = contents
 }
+
+// Saves for the last time. The file may have been removed or damaged since it was written, so this
+// fails unless the next run will find a board. A damaged file may be someone's edit, and is left.
+pub fn Store.close(edit self, desk: Board) {
+  if not io.exists("{@folder}/board.json") { @contents = none }
+  @save(desk)
+  _ = load(@folder)
+}
