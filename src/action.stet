@@ -99,12 +99,16 @@ pub spec fn Action.is_carried_out(
   }
 }
 
-// Says whether the board may turn this action down. It never refuses any other.
-pub spec fn Action.may_be_refused(self) -> Bool {
-  self is :assign(_, _)
-    | :accept_proposal
-    | :bump(_, _)
-    | :add_reporter(_)
-    | :add_editor(_)
-    | :remove_editor(_)
+// Says whether the board has to turn this action down. It refuses no other, except to add someone
+// whose name is taken.
+pub spec fn Action.breaks_a_rule(self, desk: Board, proposed: Reassignment?, now: Minute) -> Bool {
+  match self {
+    :assign(story, taker) => proposed is none
+      and not desk.is_in_time(Reassignment { takers: Map.of_pairs([(story, taker)]) }, now)
+    :accept_proposal => proposed is some(change) and not desk.is_in_time(change, now)
+    :bump(id, minutes) =>
+      desk.stories.get(id) is some(story) and Minute.of(story.brief.deadline + minutes) is none
+    :remove_editor(editor) => any id: Id<Story> { desk.stories.get(id)?.editor == editor }
+    else => false
+  }
 }

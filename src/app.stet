@@ -106,11 +106,14 @@ data OffTheCalendar {}
 
 // If the action is refused, the notice says why, and its dialog stays open for another try.
 pub fn App.perform(edit self, action: Action) {
-  // The board changes just as was asked, or else not at all. Any change is then due to be saved.
+  // The board changes just as was asked, unless that's forbidden, and then not at all. Any change
+  // is due to be saved.
+  spec is_forbidden =
+    action.breaks_a_rule(old @desk, (old @proposal)?.reassignment(), old @clock.now)
   claim if @revision != old @revision {
-    action.is_carried_out(old @desk, @desk, (old @proposal)?.reassignment())
+    not is_forbidden and action.is_carried_out(old @desk, @desk, (old @proposal)?.reassignment())
   } else {
-    action.may_be_refused() and identical(@desk, old @desk)
+    (is_forbidden or action is :add_reporter(_) | :add_editor(_)) and identical(@desk, old @desk)
   }
 
   // A proposal is fresh when it's made. Until it's adjusted, it's made again whenever anyone's
@@ -147,10 +150,12 @@ pub fn App.perform(edit self, action: Action) {
 }
 
 fn App.apply(edit self, action: Action) {
+  spec is_forbidden =
+    action.breaks_a_rule(old @desk, (old @proposal)?.reassignment(), old @clock.now)
   claim if succeeds {
-    action.is_carried_out(old @desk, @desk, (old @proposal)?.reassignment())
+    not is_forbidden and action.is_carried_out(old @desk, @desk, (old @proposal)?.reassignment())
   } else {
-    action.may_be_refused() and identical(@desk, old @desk)
+    (is_forbidden or action is :add_reporter(_) | :add_editor(_)) and identical(@desk, old @desk)
   }
 
   claim if fails {
