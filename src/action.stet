@@ -5,6 +5,7 @@ import ./board {
   changes_only_reporter, changes_only_story, is_reassigned,
 }
 import ./capacity { Minute, Shift, Work }
+import ./proposal { Proposal }
 
 pub type Action =
   | go_to(Id<Story>)
@@ -96,6 +97,26 @@ pub spec fn Action.is_carried_out(
     :accept_proposal => proposed is some(change) and is_reassigned(before, after, change)
     :go_to(_) | :draft_story(_) | :begin_departure(_) | :propose_again | :cancel_departure =>
       identical(after, before)
+  }
+}
+
+// Says whether a proposal was opened, adjusted or closed just as this action asks. No other action
+// closes it, or undoes an adjustment to a story that's still on the board.
+pub spec fn Action.steers(self, before: Proposal?, after: Proposal?, desk: Board) -> Bool {
+  if self is :begin_departure(leaver) {
+    return after is some(opened) and opened.leaver == leaver and opened.origin is not :adjusted
+  }
+
+  if self is :accept_proposal | :cancel_departure { return after is none }
+  was = before else return after is none
+  after is some(proposed) and proposed.leaver == was.leaver and match self {
+    :propose_again => proposed.origin is not :adjusted
+    :assign(story, taker) => proposed.adjusts(was, story, taker)
+    :unassign(story) => proposed.adjusts(was, story, none)
+    else => (proposed.origin is :adjusted) == (was.origin is :adjusted)
+      and (was.origin is not :adjusted or every id: Id<Story> {
+        not desk.stories.has(id) or proposed.takers.get(id) == was.takers.get(id)
+      })
   }
 }
 

@@ -116,6 +116,12 @@ pub fn App.perform(edit self, action: Action) {
     (is_forbidden or action is :add_reporter(_) | :add_editor(_)) and identical(@desk, old @desk)
   }
 
+  claim if @revision != old @revision {
+    action.steers(old @proposal, @proposal, @desk)
+  } else {
+    identical(@proposal, old @proposal)
+  }
+
   // A proposal is fresh when it's made. Until it's adjusted, it's made again whenever anyone's
   // hours or work change.
   claim if @proposal is some(proposed) and proposed.origin is not :adjusted {
@@ -158,7 +164,9 @@ fn App.apply(edit self, action: Action) {
     (is_forbidden or action is :add_reporter(_) | :add_editor(_)) and identical(@desk, old @desk)
   }
 
-  claim if fails {
+  claim if succeeds {
+    action.steers(old @proposal, @proposal, @desk)
+  } else {
     identical(@proposal, old @proposal) and identical(@outlook, old @outlook)
   }
 

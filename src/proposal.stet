@@ -78,13 +78,22 @@ pub fn Proposal.reassignment(self) -> Reassignment {
 // This may overload the taker, as half of a swap does. The board refuses the proposal if that
 // lasts.
 pub fn Proposal.set_taker(edit self, story: Id<Story>, taker: Id<Reporter>?) {
-  claim @leaver == old @leaver and @origin is :adjusted
-  claim every id: Id<Story> {
-    @takers.get(id) == if id == story { taker } else { (old @takers).get(id) }
-  }
+  claim @leaver == old @leaver and @adjusts(old self, story, taker)
 
   if taker is some(reporter) { @takers[story] = reporter } else { _ = @takers.swap_remove(story) }
   @origin = :adjusted
+}
+
+// The editor has chosen this story's taker, and every other story has the taker that it had.
+pub spec fn Proposal.adjusts(
+  self,
+  before: Proposal,
+  story: Id<Story>,
+  taker: Id<Reporter>?,
+) -> Bool {
+  @origin is :adjusted and every id: Id<Story> {
+    @takers.get(id) == if id == story { taker } else { before.takers.get(id) }
+  }
 }
 
 // Catches up with a change to the board. The editor's own choices are kept if they've made any.
