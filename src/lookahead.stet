@@ -26,8 +26,6 @@ fn Progress.after(self, step: Step) -> Progress {
 
   var next = Progress { reporter: @reporter, minutes: @minutes + step.work }
   while next.reporter < step.rooms.size and next.minutes > step.rooms[next.reporter] {
-    invariant next.keeps_up(self, step)
-
     next = Progress { reporter: next.reporter + 1, minutes: step.work }
   }
 
@@ -41,6 +39,8 @@ fn most_placeable(steps: [Step], reporter_count: Size) -> Int {
 
   var least: List<Progress> = [Progress { reporter: 0, minutes: 0 }], most = 0
   for set in 1..JobSet(1) << steps.size {
+    // No order of giving out a smaller set gets less far than its entry, and `most` counts those
+    // that fit.
     invariant least.size == set and is_table(steps, least, reporter_count, most)
 
     found = least_progress(steps, least, set, reporter_count)

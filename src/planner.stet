@@ -166,8 +166,6 @@ fn Search.explore(edit self, at: Size, placed: Int) {
   }
 
   @path[at] = none
-  prove @path[..at + 1] == so_far + [none]
-  proof one_more_step(@steps, so_far, none)
   @explore(at + 1, placed)
   proof every_branch(@steps, so_far, candidates, @best_count)
 }

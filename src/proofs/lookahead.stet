@@ -65,10 +65,7 @@ proof fn given_set_is_small(rival: [Size?], turn: Int, done: Int, size: Int) {
   require 0 <= size <= lookahead_limit
   claim given_set(rival, turn, done, size) < JobSet(1) << size
 
-  if size > 0 {
-    given_set_is_small(rival, turn, done, size - 1)
-    with_job(given_set(rival, turn, done, size - 1), size - 1)
-  }
+  if size > 0 { given_set_is_small(rival, turn, done, size - 1) }
 }
 
 proof fn one_more_given(rival: [Size?], turn: Int, done: Bit, size: Int) {
@@ -187,6 +184,5 @@ proof fn rest_is_limit(rest: [Step], steps: [Step], path: [Size?], count: Int) {
     }
   } by {
     rest_is_in_room(rest, steps, rival, path.size)
-    prove placed_on(rival[path.size..]) <= count
   }
 }

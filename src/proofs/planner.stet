@@ -51,22 +51,6 @@ spec fn Search.is_at(self, at: Int) -> Bool {
     and (not @looks_ahead or @steps.size <= lookahead_limit)
 }
 
-proof fn one_more_step(steps: [Step], path: [Size?], choice: Size?) {
-  require path.size < steps.size
-
-  spec step = steps[path.size]
-  claim every taker: Int {
-    given_on(steps, path + [choice], taker)
-      == given_on(steps, path, taker) + if choice == taker { step.work } else { 0 }
-  }
-
-  claim is_in_room(steps, path + [choice])
-    == (is_in_room(steps, path)
-      and if choice is some(taker) {
-        taker < step.rooms.size and given_on(steps, path, taker) + step.work <= step.rooms[taker]
-      })
-}
-
 // Staying within the rooms is the same as fitting.
 proof fn rooms_decide(jobs: [Job], reporters: [Workload], steps: [Step], path: [Size?]) {
   require is_in_order(jobs), are_steps(steps, jobs, reporters), path.size <= jobs.size
