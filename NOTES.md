@@ -10,6 +10,12 @@
   the desk moves its deadline or takes it off the board.
 - **May an edit make a reporter late?** Here it may. A longer estimate, an earlier deadline or a
   shorter shift is a fact and not a reassignment, so it's accepted and the late stories are flagged.
+- **Can one reporter have more than 20 stories?** Here they can, but their departure's proposal may
+  then say that there were too many ways to try, and flag a story that another plan would place.
+- **Does a minute that has begun still count?** Here it does, so at 10:00:59 there are still 60
+  minutes until 11:00. Leaving it out would refuse a story that fits exactly.
+
+REVIEWS.md has some smaller questions.
 
 ## Rules that must always hold
 1. Every story has exactly one editor, who is on the desk, and at most one reporter.
@@ -22,7 +28,6 @@
 7. Closing the board doesn't lose the desk's work.
 
 ## Other rules
-- "Now" is the minute that the clock shows, so at 10:00:59 there are still 60 minutes until 11:00.
 - A time with no date is the next time that the local clock shows it, so 9:00 typed at 10:00 is
   tomorrow. A shift is the next such one to end. The form shows how it's reading either.
 - A part of a minute in an estimate counts as a whole one. Dates run from 1970 to 9999.

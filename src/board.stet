@@ -22,7 +22,7 @@ pub data NameTaken {}
 pub data Overloaded { reporter: Id<Reporter>, shortfall: Int }
 pub data EditorInUse { story_count: Size }
 
-// People are keyed by `unicode.name_key`, so that a picker never shows two who look the same.
+// People are keyed by `unicode.name_key`, so that two names can't differ only in case.
 pub type Board {
   pub readonly editors: NamedIdMap<Text, Editor>,
   pub readonly reporters: NamedIdMap<Text, Reporter>,

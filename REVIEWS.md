@@ -1,0 +1,39 @@
+# Reviews
+
+## 7 January 2027
+Tried on the built program: departures of 8 to 20 stories against an exact solver; small screens,
+the mouse, pastes and odd names; time zones; vim, ed and editors that fail, are suspended or lose
+their terminal; 30 MB of notes; and a board.json that was empty, linked, replaced or removed. Also
+three minutes of generated and damaged test inputs.
+
+### Bugs, both fixed
+1. **A proposal flagged a story that could have been placed.** A reporter left eight 20-minute briefs
+   and a 7h50m feature to one reporter with 8 hours and nine with 4. All nine fit, but the search
+   gave up and marked the feature `no one can`. On random desks, 14 of 80 departures with 14 or 16
+   stories placed too few. A proposal for up to 20 stories is now proved to place as many as any.
+2. **Closing could lose the board.** If board.json was removed or damaged after the last change, `q`
+   wrote nothing and exited with 0. The board is now saved again, or else printed.
+
+The claims also let an action be refused for no reason, and let an edit drop an open proposal. The
+code did neither, and both are now ruled out.
+
+### For the owner to decide
+Each of these was seen, and is left as it is because the spec doesn't settle it. NOTES.md has the
+larger questions.
+- **With more than 20 stories, the first bug remains,** under the words "There were too many ways to
+  try them all". Twenty briefs and that feature show it. Each story added to the limit would double
+  the wait, which is up to 4 seconds at 20.
+- **A change on the board silently overwrites a hand edit of board.json** that was made while it was
+  open. If the folder is moved and a second copy is started in its place, the first overwrites that
+  one's file too. The board could instead keep the other file under a new name.
+- **After SIGKILL or a power cut, open notes don't reach their story.** After SIGKILL their draft is
+  still in the temporary folder, but nothing says so. The board could keep drafts in its own folder,
+  and offer them at the next start.
+- **An editor that doesn't wait,** such as `code` without `--wait`, leaves the notes unchanged with
+  no message. The board could say so whenever notes come back the same.
+- **Notes that aren't saved as UTF-8** lose their accented letters to `�`. The board could refuse
+  them and keep the draft.
+- **Two names can look the same,** or blank, if one is pasted with a no-break or zero-width space.
+  Refusing those would also refuse a saved board that already has them.
+- **Keys are dropped for half a second after the user's editor fails,** while the board waits to see
+  whether a signal follows. No harm came of it.
