@@ -1,18 +1,31 @@
 // These tests run whole copies of the program on a simulated machine.
 import extra/tui
-import server/scenarios { HostProcess, becomes_true, start_command, wait }
+import server/scenarios { HostProcess, becomes_true, start_command, wait, write_file }
 import ./main
 
-fn screen(running: HostProcess) -> Text {
+pub fn screen(running: HostProcess) -> Text {
   var pane = tui.Pane.new(80, 24, 0)
   _ = pane.push(running.terminal_output().bytes)
   pane.frame(0).text()
 }
 
 // Types the keys, and waits for the screen to show the text.
-fn press(running: HostProcess, keys: Str, expected: Str) {
+pub fn press(running: HostProcess, keys: Str, expected: Str) {
   running.type_text(keys)
   expect becomes_true(1s, () => screen(running).contains(expected))
+}
+
+// This is on one line, so it isn't how the board would write it.
+pub const council_vote = `{"editors": ["Edna"], "reporters": [{"name": "Ann Lee", `
+  + `"starts": "2027-03-01T09:00:00Z", "ends": "2027-03-01T17:00:00Z"}], "stories": [`
+  + `{"title": "Council vote", "deadline": "2027-03-01T12:00:00Z", "minutes": 60, `
+  + `"editor": "Edna", "reporter": "Ann Lee", "notes": "old"}]}`
+
+pub fn start_on(contents: Str) -> HostProcess {
+  write_file("desk/board.json", contents)
+  running = start_command("", has_terminal: true)
+  press(running, "", "News desk")
+  running
 }
 
 test "a second copy is kept out, and a killed one has lost nothing" with scenarios {
