@@ -1,6 +1,9 @@
 // Someone changes board.json while the board is open.
+import file_details
 import io
-import server/scenarios { HostProcess, main_host, read_file, start_command, write_file }
+import server/scenarios {
+  HostProcess, main_host, read_file, remove_file, start_command, wait, write_file,
+}
 import ./main
 import ./scenes { council_vote, press, screen, start_on }
 
@@ -49,5 +52,82 @@ test "each hand edit is kept under a new name, which is shown until the next key
     press(second, "", "12:45")
     bump_over(second, "other text", "13:00")
     expect copies().size == 3
+  })
+}
+
+fn allow_new_files(is_allowed: Bool) {
+  main_host().run_function(() => {
+    file_details.chmod("desk", if is_allowed { 0o755 } else { 0o555 }) catch e { panic("{e}") }
+  })
+}
+
+table Version | text: Str {
+  first       | council_vote
+  valid       | with_hand
+  broken      | `{ half`
+  empty       | ""
+}
+
+type Meddling = edit_by_hand(Version) | remove | leave_alone
+type Key = bump | bump_back | no_key
+data Step { meddling: Meddling, is_read_only: Bool, key: Key }
+type Steps = List<Step> where 1 <= it.size <= 8
+type Ending = quit | interrupt | terminate
+
+// What the desk knows of the folder.
+data Watch { own: Text, file: Text?, copies: List<(Text, Text)> = [] }
+
+// A file is copied just when the board replaces it and it wasn't the board's own. The copy's name
+// is then in `said`, and earlier copies stay as they are.
+fn Watch.check(edit self, said: Str) {
+  (file, found) = (read_file("desk/board.json"), copies())
+  var lost = List<Text>()
+  if file != @file {
+    if @file is some(replaced) and replaced != @own { lost.push(replaced) }
+    @own = board_file()
+  }
+
+  added = found.filter(each => not @copies.has(each))
+  expect added.map(each => each.1) == lost and found.size == @copies.size + lost.size
+  expect added.all(each => said.contains(each.0))
+  (@file, @copies) = (file, found)
+}
+
+test "the board keeps and names just the files that it replaces and that weren't its own" (
+  steps: Steps,
+  ending: Ending,
+) with scenarios {
+  scenarios.run(main.main, autostart: false, () => {
+    running = start_on(council_vote)
+    var watch = Watch { own: council_vote, file: council_vote }
+    for step in steps {
+      allow_new_files(true)
+      match step.meddling {
+        :edit_by_hand(version) => write_file("desk/board.json", version.text)
+        :remove => if watch.file is not none { remove_file("desk/board.json") }
+        :leave_alone => {}
+      }
+
+      watch.file = read_file("desk/board.json")
+      allow_new_files(not step.is_read_only)
+      if step.key is not :no_key {
+        running.type_text(if step.key is :bump { "b" } else { "B" })
+      }
+
+      wait(3s)  // This is long enough for a save to be tried again.
+      watch.check(screen(running))
+      expect step.is_read_only or not screen(running).contains("Not saved")
+    }
+
+    allow_new_files(true)
+    earlier = running.terminal_output().size
+    match ending {
+      :quit => running.type_text("q")
+      :interrupt => running.type_text("\x03")
+      :terminate => running.signal(:term)
+    }
+
+    expect running.wait_for_exit(1s) is not none
+    watch.check("{running.terminal_output()[earlier..]}{running.stderr()}")
   })
 }
