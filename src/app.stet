@@ -29,6 +29,8 @@ pub type App {
   // Goes up whenever the board may have changed.
   pub readonly revision: Int = 0,
   pub save_problem: Text? = none,
+  // The names of the copies of board.json that the desk has yet to take note of.
+  pub copies: List<Text> = [],
 }
   // The flags are never out of date. `perform` refreshes them after these two helpers.
   claim every method except [apply, set_reporter] {

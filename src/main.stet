@@ -52,7 +52,7 @@ fn autosave(edit state: State) {
 
   state.tried_revision = state.app.revision
   state.app.save_problem = none
-  state.store.save(state.app.desk) catch e { state.app.save_problem = "{e}" }
+  state.store.save(state.app.desk, edit state.app.copies) catch e { state.app.save_problem = "{e}" }
 }
 
 // Draws the board, and handles a key if there is one.
@@ -87,8 +87,15 @@ fn run_on_screen(edit state: State) -> ui.Ending {
   ending
 }
 
+fn report_copies(state: App) {
+  for name in state.copies {
+    Log.line("deskboard: {system.unquoted_line(view.copy_notice(name))}")
+  }
+}
+
 fn save_or_print(edit state: State) {
-  state.store.close(state.app.desk) catch e {
+  state.store.close(state.app.desk, edit state.app.copies) catch e {
+    report_copies(state.app)
     Console.print(saved.encode(state.app.desk))
     fail Failure {
       message: match e {
@@ -98,6 +105,8 @@ fn save_or_print(edit state: State) {
       },
     }
   }
+
+  report_copies(state.app)
 
   // The notes are safe now, so a draft that can't be removed is only litter.
   if state.rescued_draft is some(draft) {

@@ -1,13 +1,22 @@
 // Keeps the board in a folder.
+import file_changes { Snapshot }
 import io
+import sha256 { sha256 }
 import ./board { Board }
 import ./saved
+
+type Digest = [u8; 32]
 
 pub type Store {
   folder: Path,
   // The board as it was last loaded or saved. A save that fails may still have replaced the file,
   // so this is none after one.
   contents: Text?,
+  // What board.json can hold without having been changed elsewhere: the bytes that were last read
+  // or written, and those of each save that has failed since.
+  own: List<Digest>,
+  // The name of a copy that was made for a save that hasn't succeeded yet.
+  pending_copy: Text? = none,
 }
 
 // Keeps out other runs, which would overwrite this one's changes, until the result is dropped.
@@ -17,32 +26,69 @@ pub fn lock(folder: Path) -> io.Lock {
 }
 
 pub fn open(folder: Path) -> (Store, Board) {
-  desk = load(folder)
-  (Store { folder, contents: saved.encode(desk) }, desk)
+  (desk, own) = load(folder)
+  (Store { folder, contents: saved.encode(desk), own }, desk)
 }
 
-fn load(folder: Path) -> Board {
+// Returns the board, and the digest of its file if it has one.
+fn load(folder: Path) -> (Board, List<Digest>) {
   bytes = io.read("{folder}/board.json") catch io.Error { reason: :missing, .. } {
-    return Board.new()
+    return (Board.new(), [])
   }
 
-  saved.decode(bytes)
+  (saved.decode(bytes), [sha256(bytes)])
 }
 
-// Writes nothing if the board hasn't changed.
-pub fn Store.save(edit self, desk: Board) {
+// Writes nothing if the board hasn't changed. A file that was changed elsewhere is copied first,
+// and the copy's name is added to `copies`, even if the save then fails.
+pub fn Store.save(edit self, desk: Board, edit copies: List<Text>) {
   contents = saved.encode(desk)
   if contents == @contents { return }
 
   @contents = none
-  io.save("{@folder}/board.json", contents)
-  @contents = contents
+  file: Path = "{@folder}/board.json"
+  found = file_changes.snapshot(file)
+  if found.bytes is some(bytes) and not @own.has(sha256(bytes)) and not @has_copy_of(bytes) {
+    name = keep_copy(@folder, bytes)
+    copies.push(name)
+    @pending_copy = name
+  }
+
+  digest = sha256(contents)
+  @own.push_unique(digest)
+  found.replace_if_unchanged(file, contents)
+  (@contents, @own) = (contents, [digest])
+  if @pending_copy.take() is some(name) { copies.push_unique(name) }
+}
+
+// Without this, a save that keeps failing would make another copy at each try.
+fn Store.has_copy_of(self, bytes: [u8]) -> Bool {
+  name = @pending_copy else return false
+  file_changes.snapshot("{@folder}/{name}").bytes is some(kept) and kept == bytes
+}
+
+// Writes the bytes to a new file, which is as private as board.json, and returns its name.
+fn keep_copy(folder: Path, bytes: [u8]) -> Text {
+  var number = 0
+  loop {
+    number += 1
+    name = "board-copy-{number}.json"
+    io.stage(
+      "{folder}/board.json",
+      bytes,
+      at: "{folder}/{name}",
+    ) catch io.Error { reason: :exists, .. } {
+      continue
+    }
+
+    return name
+  }
 }
 
 // Saves for the last time. The file may have been removed or damaged since it was written, so this
 // fails unless the next run will find a board. A damaged file may be someone's edit, and is left.
-pub fn Store.close(edit self, desk: Board) {
+pub fn Store.close(edit self, desk: Board, edit copies: List<Text>) {
   if not io.exists("{@folder}/board.json") { @contents = none }
-  @save(desk)
+  @save(desk, edit copies)
   _ = load(@folder)
 }

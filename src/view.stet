@@ -24,11 +24,13 @@ pub fn show(edit state: App, now: Minute) {
   // A notice lasts until the next key.
   ui.intercept_keys(_ => {
     state.notice.clear()
+    state.copies.clear()
     false
   })
 
   header(state)
   if state.save_problem is some(problem) { ui.text("Not saved: {problem}", style: alarm) }
+  for name in state.copies { ui.text(copy_notice(name), style: alarm) }
   story_panel(edit state)
   ui.row(height: :percent(30), () => {
     reporter_panel(edit state)
@@ -47,6 +49,10 @@ pub fn show(edit state: App, now: Minute) {
   if not state.notice.is_empty() { ui.text(state.notice, style: alarm) }
   help.show(state)
   dialogs.show(edit state)
+}
+
+pub fn copy_notice(name: Str) -> Text {
+  "board.json was changed elsewhere. That version is kept as {name}"
 }
 
 fn board_keys(edit state: App) {
