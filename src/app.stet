@@ -29,8 +29,10 @@ pub type App {
   // Goes up whenever the board may have changed.
   pub readonly revision: Int = 0,
   pub save_problem: Text? = none,
-  // The names of the copies of board.json that the desk has yet to take note of.
+  // The names of the copies of board.json that were made since the last key, and when they were
+  // first drawn, by `ui.elapsed`.
   pub copies: List<Text> = [],
+  pub copies_drawn_at: Duration = 0s,
 }
   // The flags are never out of date. `perform` refreshes them after these two helpers.
   claim every method except [apply, set_reporter] {

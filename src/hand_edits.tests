@@ -5,7 +5,7 @@ import server/scenarios {
   HostProcess, main_host, read_file, remove_file, start_command, wait, write_file,
 }
 import ./main
-import ./scenes { council_vote, press, screen, start_on }
+import ./scenes { council_vote, output_of, press, screen, start_on }
 
 const with_hand = council_vote.replace(
   `"stories": [`,
@@ -46,13 +46,32 @@ test "each hand edit is kept under a new name, which is shown until the next key
 
     bump_over(first, `{ half`, "12:45")
     first.type_text("q")
-    expect first.wait_for_exit(1s) == 0 and not first.terminal_output().contains("deskboard:")
+    expect first.wait_for_exit(1s) == 0 and not output_of(first).contains("deskboard:")
 
     second = start_command("", has_terminal: true)
     press(second, "", "12:45")
     bump_over(second, "other text", "13:00")
     expect copies().size == 3
   })
+}
+
+test "keys that were typed ahead don't hide the name of a copy" with scenarios {
+  scenarios.run(main.main, autostart: false, () => {
+    running = start_on(council_vote)
+    write_file("desk/board.json", with_hand)
+    press(running, "bb", "12:30")
+    expect screen(running).contains(notice_for(1))
+
+    write_file("desk/board.json", with_hand)
+    running.type_text("bq")
+    expect running.wait_for_exit(1s) == 0
+    expect output_of(running).contains("deskboard: {notice_for(2)}")
+    expect not output_of(running).contains("deskboard: {notice_for(1)}")
+  })
+}
+
+fn notice_for(number: Int) -> Text {
+  "board.json was changed elsewhere. That version is kept as board-copy-{number}.json"
 }
 
 fn allow_new_files(is_allowed: Bool) {
@@ -120,7 +139,7 @@ test "the board keeps and names just the files that it replaces and that weren't
     }
 
     allow_new_files(true)
-    earlier = running.terminal_output().size
+    earlier = output_of(running).size
     match ending {
       :quit => running.type_text("q")
       :interrupt => running.type_text("\x03")
@@ -128,6 +147,6 @@ test "the board keeps and names just the files that it replaces and that weren't
     }
 
     expect running.wait_for_exit(1s) is not none
-    watch.check("{running.terminal_output()[earlier..]}{running.stderr()}")
+    watch.check(output_of(running)[earlier..])
   })
 }

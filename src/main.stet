@@ -47,9 +47,13 @@ fn current_minute() -> Minute {
 // Saves after each change. Deadlines won't wait for a full disk, so after a failure the board goes
 // on, and the save is tried again.
 fn autosave(edit state: State) {
-  is_retry = state.app.save_problem is not none and ui.every("retry", retry_interval)
-  if state.tried_revision == state.app.revision and not is_retry { return }
+  if state.tried_revision != state.app.revision { try_to_save(edit state) }
+  if state.app.save_problem is not none and ui.every("retry", retry_interval) {
+    try_to_save(edit state)
+  }
+}
 
+fn try_to_save(edit state: State) {
   state.tried_revision = state.app.revision
   state.app.save_problem = none
   state.store.save(state.app.desk, edit state.app.copies) catch e { state.app.save_problem = "{e}" }
@@ -66,8 +70,9 @@ fn run_pass(edit state: State) {
     last Clock.now returned time and times.minute_of(time) == now
   }
 
-  view.show(edit state.app, current_minute())
+  // Another pass follows each change, so saving first lets that one draw how the save went.
   autosave(edit state)
+  view.show(edit state.app, current_minute())
 }
 
 // Takes over the terminal, runs the view until it ends, and then puts the terminal back.

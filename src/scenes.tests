@@ -9,6 +9,8 @@ pub fn screen(running: HostProcess) -> Text {
   pane.frame(0).text()
 }
 
+pub fn output_of(running: HostProcess) -> Text { "{running.terminal_output()}{running.stderr()}" }
+
 // Types the keys, and waits for the screen to show the text.
 pub fn press(running: HostProcess, keys: Str, expected: Str) {
   running.type_text(keys)

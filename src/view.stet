@@ -21,10 +21,12 @@ pub fn show(edit state: App, now: Minute) {
   _ = ui.every("clock", 1s)
   state.set_time(now)
 
-  // A notice lasts until the next key.
+  // A notice lasts until the next key. Keys that arrive together are all handled before the screen
+  // is painted, so those mustn't take away the name of a copy.
+  if ui.has_changed("copies", state.copies.join(" ")) { state.copies_drawn_at = ui.elapsed() }
   ui.intercept_keys(_ => {
     state.notice.clear()
-    state.copies.clear()
+    if ui.elapsed() > state.copies_drawn_at { state.copies.clear() }
     false
   })
 
