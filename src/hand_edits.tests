@@ -1,8 +1,9 @@
 // Someone changes board.json while the board is open.
 import file_details
 import io
+import sim
 import server/scenarios {
-  HostProcess, main_host, read_file, remove_file, start_command, wait, write_file,
+  HostProcess, main_host, read_file, remove_file, set_disk_fault, start_command, wait, write_file,
 }
 import ./main
 import ./scenes { council_vote, output_of, press, screen, start_on }
@@ -77,6 +78,116 @@ fn notice_for(number: Int) -> Text {
 fn allow_new_files(is_allowed: Bool) {
   main_host().run_function(() => {
     file_details.chmod("desk", if is_allowed { 0o755 } else { 0o555 }) catch e { panic("{e}") }
+  })
+}
+
+test "the board's own reading and writing cause no copy" with scenarios {
+  scenarios.run(main.main, autostart: false, () => {
+    running = start_on(council_vote.replace(`, "notes": "old"`, ""))
+    press(running, "b", "12:15")
+    expect not screen(running).contains("elsewhere")
+
+    remove_file("desk/board.json")
+    press(running, "b", "12:30")
+    expect board_file().contains("T12:30")
+
+    set_disk_fault(each(:full, :error))
+    press(running, "b", "Not saved")
+    set_disk_fault(:ok)
+    wait(3s)
+    expect board_file().contains("T12:45") and not screen(running).contains("Not saved")
+    expect copies().is_empty() and not running.terminal_output().contains("elsewhere")
+  })
+}
+
+// Edits board.json, and bumps the story while no copy can be made.
+fn start_with_save_blocked() -> HostProcess {
+  running = start_on(council_vote)
+  write_file("desk/board.json", with_hand)
+  allow_new_files(false)
+  press(running, "b", "Not saved")
+  expect board_file() == with_hand
+  running
+}
+
+test "a hand edit is left alone until it can be copied" with scenarios {
+  scenarios.run(main.main, autostart: false, () => {
+    running = start_with_save_blocked()
+    allow_new_files(true)
+    wait(3s)
+    expect screen(running).contains(notice_for(1)) and not screen(running).contains("Not saved")
+    expect copies() == [("board-copy-1.json", with_hand)] and board_file().contains("T12:15")
+  })
+}
+
+test "closing names the copy that it makes, and prints the board if it can't make one"
+    with scenarios {
+  scenarios.run(main.main, autostart: false, () => {
+    running = start_with_save_blocked()
+    can_copy = each(true, false)
+    allow_new_files(can_copy)
+    running.type_text("q")
+    if can_copy {
+      expect running.wait_for_exit(1s) == 0 and board_file().contains("T12:15")
+      expect output_of(running).contains("deskboard: {notice_for(1)}")
+      expect copies() == [("board-copy-1.json", with_hand)]
+    } else {
+      expect running.wait_for_exit(1s) == 1 and output_of(running).contains("T12:15")
+      expect board_file() == with_hand and copies().is_empty()
+    }
+  })
+}
+
+// Bumps the story, and calls `meddle` before this file operation of the save, if there is one.
+fn bump_paused(running: HostProcess, operation: Int, meddle: concurrent fn()) -> Bool {
+  (_, meddled) = sim.pause_at_file_operation(
+    operation,
+    1m,
+    () => {
+      running.type_text("b")
+      wait(5s)
+    },
+    _ => {
+      meddle()
+      true
+    },
+  )
+
+  meddled is not none
+}
+
+test "an edit during a save is missed only in the instant before the rename" with scenarios {
+  scenarios.run(main.main, autostart: false, () => {
+    running = start_on(council_vote)
+    var missed = List<Int>(), operation = 1
+    while bump_paused(running, operation, () => write_file("desk/board.json", "edit {operation}")) {
+      edited = "edit {operation}"
+      if board_file() != edited and not copies().any(file => file.1 == edited) {
+        missed.push(operation)
+      }
+
+      press(running, "b", "News desk")
+      wait(1s)
+      operation += 1
+    }
+
+    // The library makes five calls between its last look at the file and the end of the rename.
+    expect missed.size == 5 and missed[4] == missed[0] + 4
+  })
+}
+
+test "a signal at any point in a save leaves the bump, and one copy that it names" with scenarios {
+  scenarios.run(main.main, autostart: false, () => {
+    running = start_on(council_vote)
+    write_file("desk/board.json", with_hand)
+    operation = each(1..=60)
+    is_in_save = bump_paused(running, operation, () => running.signal(:term))
+    if operation == 60 { expect not is_in_save }  // So no operation was left out.
+    if not is_in_save { running.signal(:term) }
+
+    expect running.wait_for_exit(10s) is not none and board_file().contains("T12:15")
+    expect copies() == [("board-copy-1.json", with_hand)]
+    expect output_of(running).contains("deskboard: {notice_for(1)}")
   })
 }
 
