@@ -47,6 +47,9 @@ pub fn Store.save(edit self, desk: Board, edit copies: List<Text>) {
 
   @contents = none
   file: Path = "{@folder}/board.json"
+
+  // A pipe or a device might never finish being read.
+  if io.stat(file) is some(stat) and stat.kind is not :file { fail io.error(file, :not_file) }
   found = file_changes.snapshot(file)
   if found.bytes is some(bytes) and not @own.has(sha256(bytes)) and not @has_copy_of(bytes) {
     name = keep_copy(@folder, bytes)

@@ -88,3 +88,11 @@ test "a copy takes no name that's in use, and is as private as board.json" {
   expect copies == ["board-copy-3.json"] and io.read("desk/board-copy-3.json") == edited
   expect file_details.metadata("desk/board-copy-3.json", follow: false)?.mode == 0o600
 }
+
+test "a save fails at once if a pipe has taken the file's place" {
+  run_as_written()
+  var kept = edited_while_open(), copies = List<Text>()
+  io.remove("desk/board.json")
+  file_details.make_pipe("desk/board.json", 0o600)
+  expect kept.save(sample.desk(), edit copies) fails io.Error { reason: :not_file, .. }
+}
