@@ -1,0 +1,55 @@
+// These tests run the whole program, and play the user's editor.
+import tasks
+import server/scenarios { HostProcess, main_host, read_file, wait, write_file }
+import ./main
+import ./saved
+import ./scenes { council_vote, press, screen, start_on }
+
+const unchanged = "Notes unchanged. If your editor is still open, set it to wait (code --wait)."
+
+fn editor(_name: Str) -> u8 {
+  _ = tasks.sleep(1s)
+  0
+}
+
+fn with_editor(scene: fn()) {
+  scenarios.run(
+    main.main,
+    autostart: false,
+    settings: ["EDITOR=editor"],
+    other_programs: editor,
+    scene,
+  )
+}
+
+fn open_and_save(running: HostProcess, bytes: [u8]?) {
+  running.type_text("o")
+  wait(500ms)
+  [draft] = main_host().edit_disk(disk => disk.files.keys().filter(name => name.ends_with(".md")))
+    else panic("there isn't just one draft")
+  if bytes is some(written) { write_file(draft, written) }
+}
+
+// Returns the screen once the editor has ended.
+fn edit_notes(running: HostProcess, bytes: [u8]?) -> Text {
+  open_and_save(running, bytes)
+  wait(2s)
+  screen(running)
+}
+
+fn saved_notes() -> Text {
+  file = read_file("desk/board.json") else panic("board.json is missing")
+  saved.decode(file.bytes).stories.values[0].brief.notes
+}
+
+test "notes that come back the same are pointed out until the next key" with scenarios {
+  with_editor(() => {
+    running = start_on(council_vote)
+    expect edit_notes(running, none).contains(unchanged) and saved_notes() == "old"
+    wait(1m)
+    expect screen(running).contains(unchanged)
+    press(running, "b", "12:15")
+    expect not screen(running).contains(unchanged)
+    expect not edit_notes(running, "new".bytes).contains(unchanged) and saved_notes() == "new"
+  })
+}
