@@ -53,3 +53,28 @@ test "notes that come back the same are pointed out until the next key" with sce
     expect not edit_notes(running, "new".bytes).contains(unchanged) and saved_notes() == "new"
   })
 }
+
+table Piece | bytes: [u8] {
+  letter    | "a"
+  line_end  | "\n"
+  accent    | "é"
+}
+
+type Draft = List<Piece> where it.size <= 3
+type Edits = List<Draft?> where 1 <= it.size <= 6
+
+test "the story gets what the editor saved, and the board says if that may not be all" (
+  edits: Edits,
+) with scenarios {
+  with_editor(() => {
+    running = start_on(council_vote)
+    for draft in edits {
+      before = saved_notes()
+      bytes = draft.map(pieces => pieces.flat_map(piece => copy piece.bytes))
+      shown = edit_notes(running, bytes)
+      after = saved_notes()
+      expect after == if bytes is some(written) { written.utf8_lossy() } else { before }
+      expect shown.contains(unchanged) == (after == before)
+    }
+  })
+}
