@@ -10,6 +10,9 @@ import ./board { Story }
 // A hangup or a shutdown may end the editor just before it reaches the board.
 const signal_lag = 500ms
 
+const unchanged_notice =
+  "Notes unchanged. If your editor is still open, set it to wait (code --wait)."
+
 // If the board is told to stop meanwhile, the story gets what was last saved in the editor. This
 // then returns the draft's file, which has to stay until the board has been saved.
 pub fn edit_selected(edit state: App, screen: terminal.Screen) -> Path? {
@@ -22,7 +25,11 @@ pub fn edit_selected(edit state: App, screen: terminal.Screen) -> Path? {
   }
 
   match edited {
-    :saved(text) => state.perform(:set_notes(story, text))
+    :saved(text) => {
+      // An editor that doesn't wait looks just like someone who only read the notes.
+      if text == notes { state.notice = unchanged_notice }
+      state.perform(:set_notes(story, text))
+    }
     :no_editor => state.notice = "To open notes, set VISUAL or EDITOR and start the board again."
     :failed(_) => state.notice = "Your editor failed, so the notes are as they were."
     :draft_left(path, _) => {

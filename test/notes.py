@@ -14,6 +14,7 @@ def notes_after(keys, expected, **settings):
 assert notes_after("EEdna\rnFire\r+2h\r1\r\ro", "set VISUAL or EDITOR") == ""
 assert notes_after("o", "Notes: Pier 4", EDITOR="echo Pier 4 >>") == "Pier 4\n"
 assert notes_after("\r", "Notes: Pier 9", EDITOR="sed -i.old s/4/9/") == "Pier 9\n"
+assert notes_after("o", "--wait).", EDITOR="true") == "Pier 9\n"
 assert notes_after("o", "as they were", EDITOR="false") == "Pier 9\n"
 
 fails_late = """sh -c 'echo draft > "$0"; exit 1'"""
