@@ -6,6 +6,7 @@ import ./saved
 import ./scenes { council_vote, press, screen, start_on }
 
 const unchanged = "Notes unchanged. If your editor is still open, set it to wait (code --wait)."
+const lost = "Some letters in the notes were lost. Set your editor to save as UTF-8."
 
 fn editor(_name: Str) -> u8 {
   _ = tasks.sleep(1s)
@@ -51,6 +52,18 @@ test "notes that come back the same are pointed out until the next key" with sce
     press(running, "b", "12:15")
     expect not screen(running).contains(unchanged)
     expect not edit_notes(running, "new".bytes).contains(unchanged) and saved_notes() == "new"
+  })
+}
+
+const in_latin_1 = concat(["Ask Jos", [0xe9], " Mu", [0xf1], "oz"])
+
+test "notes that aren't UTF-8 are kept with a warning, which isn't repeated" with scenarios {
+  with_editor(() => {
+    running = start_on(council_vote)
+    expect edit_notes(running, in_latin_1).contains(lost) and saved_notes() == "Ask Jos� Mu�oz"
+
+    added = "{saved_notes()}\ncafé"
+    expect not edit_notes(running, added.bytes).contains(lost) and saved_notes() == added
   })
 }
 
