@@ -3,7 +3,7 @@ import tasks
 import server/scenarios { HostProcess, main_host, read_file, wait, write_file }
 import ./main
 import ./saved
-import ./scenes { council_vote, press, screen, start_on }
+import ./scenes { council_vote, output_of, press, screen, start_on }
 
 const unchanged = "Notes unchanged. If your editor is still open, set it to wait (code --wait)."
 const lost = "Some letters in the notes were lost. Set your editor to save as UTF-8."
@@ -67,11 +67,17 @@ test "notes that aren't UTF-8 are kept with a warning, which isn't repeated" wit
   })
 }
 
-table Piece | bytes: [u8] {
-  letter    | "a"
-  line_end  | "\n"
-  accent    | "é"
+table Piece      | bytes: [u8] {
+  letter         | "a"
+  line_end       | "\n"
+  accent         | "é"
+  latin_1_accent | [0xe9]
+  half_a_letter  | [0xc3]
+  loss_mark      | "�"
 }
+
+fn bytes_of(pieces: [Piece]) -> List<u8> { pieces.flat_map(piece => copy piece.bytes) }
+fn losses(notes: Str) -> Int { notes.char_list().count(c => c == '\u{fffd}') }
 
 type Draft = List<Piece> where it.size <= 3
 type Edits = List<Draft?> where 1 <= it.size <= 6
@@ -83,11 +89,24 @@ test "the story gets what the editor saved, and the board says if that may not b
     running = start_on(council_vote)
     for draft in edits {
       before = saved_notes()
-      bytes = draft.map(pieces => pieces.flat_map(piece => copy piece.bytes))
+      bytes = draft.map(pieces => bytes_of(pieces))
       shown = edit_notes(running, bytes)
       after = saved_notes()
       expect after == if bytes is some(written) { written.utf8_lossy() } else { before }
       expect shown.contains(unchanged) == (after == before)
+      expect shown.contains(lost) == (losses(after) > losses(before))
     }
+  })
+}
+
+test "lost letters are reported too if the board is stopped while the notes are open"
+    with scenarios {
+  with_editor(() => {
+    running = start_on(council_vote)
+    bytes = bytes_of([:letter, each(Piece.all)])
+    open_and_save(running, bytes)
+    running.signal(:term)
+    expect running.wait_for_exit(10s) is not none and saved_notes() == bytes.utf8_lossy()
+    expect output_of(running).contains("deskboard: {lost}") == (losses(saved_notes()) > 0)
   })
 }
