@@ -20,3 +20,6 @@ assert notes_after("o", "as they were", EDITOR="false") == "Pier 9\n"
 fails_late = """sh -c 'echo draft > "$0"; exit 1'"""
 assert notes_after("o", "What you wrote is in", EDITOR=fails_late) == "Pier 9\n"
 assert [open(name).read() for name in glob.glob("*.md") + glob.glob(".*.md")] == ["draft\n"]
+
+latin_1 = r"printf 'Ask Jos\351 Mu\361oz' >"
+assert notes_after("o", "UTF-8.", EDITOR=latin_1) == "Ask Jos\ufffd Mu\ufffdoz"
