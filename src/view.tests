@@ -194,3 +194,31 @@ test "a deadline can't be bumped off the calendar" {
   expect shows(desk.press("d9999-12-30 23:50\rb"), "Refused: the deadline can't move that far.")
   expect shows(desk.press("d1970-01-01 0:10\rB"), "Refused: the deadline can't move that far.")
 }
+
+const taken = "Refused: someone already has that name."
+
+fn desk_with_ann_lee() -> Driver {
+  var desk = Driver(sample.desk())
+  expect shows(desk.press("RAnn Lee\r9-17\r"), "Ann Lee 09:00-17:00")
+  desk
+}
+
+test "a name that differs only in its spaces is taken" {
+  var desk = desk_with_ann_lee()
+  name = each("Ann\u{a0}Lee", "ann  lee", "Ann Lee\u{200b}", "Ann \u{200b} Lee")
+  expect shows(desk.press("R{name}\r9-17\r"), taken)
+  _ = desk.press(escape)
+  expect shows(desk.press("RAnnLee\r9-17\r"), "AnnLee 09:00-17:00")
+  expect shows(desk.press("EEd\u{2060}na\r"), taken)
+}
+
+test "a zero-width space alone is a blank name or title" {
+  var desk = Driver(sample.desk())
+  (keys, refusal) = each(
+    ("R", "Name should be"),
+    ("E", "Name should be"),
+    ("n", "Title should be"),
+    ("t\x15", "Title should be"),
+  )
+  expect shows(desk.press("{keys}\u{200b}\r"), refusal)
+}
