@@ -120,8 +120,8 @@ pub spec fn Action.steers(self, before: Proposal?, after: Proposal?, desk: Board
   }
 }
 
-// Says whether the board has to turn this action down. It refuses no other, except to add someone
-// whose name is taken.
+// Says whether the board has to turn this action down. It refuses no other, though for adding
+// someone that's only tested.
 pub spec fn Action.breaks_a_rule(self, desk: Board, proposed: Reassignment?, now: Minute) -> Bool {
   match self {
     :assign(story, taker) => proposed is none
@@ -130,6 +130,8 @@ pub spec fn Action.breaks_a_rule(self, desk: Board, proposed: Reassignment?, now
     :bump(id, minutes) =>
       desk.stories.get(id) is some(story) and Minute.of(story.brief.deadline + minutes) is none
     :remove_editor(editor) => any id: Id<Story> { desk.stories.get(id)?.editor == editor }
+    :add_editor(editor) => desk.has_editor_like(editor.name)
+    :add_reporter(reporter) => desk.has_reporter_like(reporter.name)
     else => false
   }
 }

@@ -2,6 +2,7 @@
 import idmap { Id, IdMap, NamedIdMap }
 import unicode
 import ./capacity { Job, Minute, Shift, Work, Workload, is_feasible }
+import ./names { appearance }
 
 // A person's name or a story's title.
 pub type Name = Text where not it.is_empty(), "can't be blank"
@@ -113,7 +114,16 @@ spec fn assignment(desk: Board, id: Id<Story>) -> (Id<Reporter>, Minute, Work)? 
   (try story.reporter, story.brief.deadline, story.brief.work)
 }
 
+pub spec fn Board.has_editor_like(self, name: Str) -> Bool {
+  any id: Id<Editor> { @editors.get(id) is some(editor) and appearance(editor.name) == appearance(name) }
+}
+
+pub spec fn Board.has_reporter_like(self, name: Str) -> Bool {
+  any id: Id<Reporter> { @reporters.get(id) is some(reporter) and appearance(reporter.name) == appearance(name) }
+}
+
 pub fn Board.add_editor(edit self, take editor: Editor) -> Id<Editor> {
+  claim if (old self).has_editor_like(old editor.name) { fails }
   claim if succeeds {
     not (old @editors).has(result) and changes_only_editor(old self, self, result, old editor)
   } else {
@@ -141,6 +151,7 @@ pub fn Board.remove_editor(edit self, editor: Id<Editor>) {
 }
 
 pub fn Board.add_reporter(edit self, take reporter: Reporter) -> Id<Reporter> {
+  claim if (old self).has_reporter_like(old reporter.name) { fails }
   claim if succeeds {
     not (old @reporters).has(result) and changes_only_reporter(old self, self, result, old reporter)
   } else {

@@ -1,0 +1,45 @@
+// Pastes names into the forms, and compares what's accepted with a plain version of the rule.
+import ./board { Board }
+import ./driver { Driver, escape, shows }
+
+// `seen` is how a piece counts. U+200D is invisible too, but the rule doesn't name it.
+table Piece        | text: Str  | seen: Str {
+  small            | "a"        | "a"
+  capital          | "A"        | "a"
+  joiner           | "\u{200d}" | "j"
+  space            | " "        | " "
+  no_break         | "\u{a0}"   | " "
+  narrow           | "\u{202f}" | " "
+  ideographic      | "\u{3000}" | " "
+  zero_width_space | "\u{200b}" | ""
+  word_joiner      | "\u{2060}" | ""
+  byte_order_mark  | "\u{feff}" | ""
+}
+
+type Spelling = List<Piece> where it.size <= 5
+type Spellings = List<Spelling> where it.size <= 10
+
+fn seen(spelling: [Piece]) -> Text {
+  spelling.map(piece => piece.seen).join("").words().list().join(" ")
+}
+
+fn typed(spelling: [Piece]) -> Text { spelling.map(piece => piece.text).join("") }
+
+test "someone is added just when their name looks neither blank nor taken" (spellings: Spellings) {
+  (key, shift) = each(("R", "9-17\r"), ("E", ""))
+  var desk = Driver(Board.new()), added = List<Text>()
+  for spelling in spellings {
+    screen = desk.press("{key}\x1b[200~{typed(spelling)}\x1b[201~\r")
+    if seen(spelling).is_empty() {
+      expect shows(screen, "Name should be")
+    } else {
+      is_new = not added.has(seen(spelling))
+      expect shows(desk.press(shift), "someone already has that name") == not is_new
+      if is_new { added.push(seen(spelling)) }
+    }
+
+    _ = desk.press(escape)
+    expect desk.state.desk.reporters.by_id.size() + desk.state.desk.editors.by_id.size()
+      == added.size
+  }
+}
