@@ -8,3 +8,5 @@ limits src/main.stet
   may read /etc/localtime, /usr/share/zoneinfo
   may edit $1, desk, $TMPDIR, /dev/tty, /tmp
   only src/saved may use src/board.Board.restore_reporter
+  only src/saved may use src/board.Board.add_saved_editor
+  only src/saved may use src/board.Board.add_saved_reporter

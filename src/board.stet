@@ -23,7 +23,8 @@ pub data NameTaken {}
 pub data Overloaded { reporter: Id<Reporter>, shortfall: Int }
 pub data EditorInUse { story_count: Size }
 
-// People are keyed by `unicode.name_key`, so that two names can't differ only in case.
+// People are keyed by `unicode.name_key`, which is how a saved story names them. A new name also
+// has to differ from the others in `appearance`.
 pub type Board {
   pub readonly editors: NamedIdMap<Text, Editor>,
   pub readonly reporters: NamedIdMap<Text, Reporter>,
@@ -115,15 +116,32 @@ spec fn assignment(desk: Board, id: Id<Story>) -> (Id<Reporter>, Minute, Work)? 
 }
 
 pub spec fn Board.has_editor_like(self, name: Str) -> Bool {
-  any id: Id<Editor> { @editors.get(id) is some(editor) and appearance(editor.name) == appearance(name) }
+  any id: Id<Editor> {
+    @editors.get(id) is some(editor) and appearance(editor.name) == appearance(name)
+  }
 }
 
 pub spec fn Board.has_reporter_like(self, name: Str) -> Bool {
-  any id: Id<Reporter> { @reporters.get(id) is some(reporter) and appearance(reporter.name) == appearance(name) }
+  any id: Id<Reporter> {
+    @reporters.get(id) is some(reporter) and appearance(reporter.name) == appearance(name)
+  }
 }
 
 pub fn Board.add_editor(edit self, take editor: Editor) -> Id<Editor> {
   claim if (old self).has_editor_like(old editor.name) { fails }
+  claim if succeeds {
+    not (old @editors).has(result) and changes_only_editor(old self, self, result, old editor)
+  } else {
+    identical(self, old self)
+  }
+
+  wanted = appearance(editor.name)
+  if @editors.by_id.values.any(other => appearance(other.name) == wanted) { fail NameTaken {} }
+  @add_saved_editor(editor)
+}
+
+// For loading a saved board, which may have names that look alike.
+pub fn Board.add_saved_editor(edit self, take editor: Editor) -> Id<Editor> {
   claim if succeeds {
     not (old @editors).has(result) and changes_only_editor(old self, self, result, old editor)
   } else {
@@ -152,6 +170,19 @@ pub fn Board.remove_editor(edit self, editor: Id<Editor>) {
 
 pub fn Board.add_reporter(edit self, take reporter: Reporter) -> Id<Reporter> {
   claim if (old self).has_reporter_like(old reporter.name) { fails }
+  claim if succeeds {
+    not (old @reporters).has(result) and changes_only_reporter(old self, self, result, old reporter)
+  } else {
+    identical(self, old self)
+  }
+
+  wanted = appearance(reporter.name)
+  if @reporters.by_id.values.any(other => appearance(other.name) == wanted) { fail NameTaken {} }
+  @add_saved_reporter(reporter)
+}
+
+// For loading a saved board, which may have names that look alike.
+pub fn Board.add_saved_reporter(edit self, take reporter: Reporter) -> Id<Reporter> {
   claim if succeeds {
     not (old @reporters).has(result) and changes_only_reporter(old self, self, result, old reporter)
   } else {

@@ -4,6 +4,7 @@ import unicode
 import ./action { Action }
 import ./board { Brief, Editor, Name, Reporter, Story }
 import ./capacity { Minute, Shift, Work }
+import ./names
 import ./times { WallClock, show_minutes }
 
 pub table Kind | label: Str | hint: Str {
@@ -99,6 +100,7 @@ fn Field.change_to(self, story: Id<Story>, clock: WallClock) -> Action {
 }
 
 fn Field.name(self) -> Name {
+  if names.appearance(@text).is_empty() { fail Invalid { kind: @kind } }
   Name.of(unicode.trim(@text)) else fail Invalid { kind: @kind }
 }
 

@@ -1,6 +1,7 @@
 // Pastes names into the forms, and compares what's accepted with a plain version of the rule.
 import ./board { Board }
 import ./driver { Driver, escape, shows }
+import ./saved
 
 // `seen` is how a piece counts. U+200D is invisible too, but the rule doesn't name it.
 table Piece        | text: Str  | seen: Str {
@@ -41,5 +42,32 @@ test "someone is added just when their name looks neither blank nor taken" (spel
     _ = desk.press(escape)
     expect desk.state.desk.reporters.by_id.size() + desk.state.desk.editors.by_id.size()
       == added.size
+  }
+}
+
+test "a saved board with names that look alike or blank opens, and is saved as it was" {
+  people: List<Text> = ["Ann Lee", "Ann\u{a0}Lee", "\u{200b}"]
+  shift = `"starts": "2027-01-07T09:00:00Z", "ends": "2027-01-07T17:00:00Z"`
+  due = `"deadline": "2027-01-07T12:00:00Z", "minutes": 60`
+  editors = people.map(name => "\"{name}\"").join(", ")
+  reporters = people.map(name => "\{\"name\": \"{name}\", {shift}\}").join(", ")
+  stories = people
+    .map(
+      name => "\{\"title\": \"{name}\", {due}, \"editor\": \"{name}\", \"reporter\": \"{name}\"\}"
+    )
+    .join(", ")
+
+  file = "\{\"editors\": [{editors}], \"reporters\": [{reporters}], \"stories\": [{stories}]\}"
+  var desk = Driver(saved.decode(file.bytes))
+  expect shows(desk.press("b"), "12:15")
+  expect shows(desk.press("RANN LEE\r9-17\r"), "someone already has that name")
+
+  again = saved.decode(saved.encode(desk.state.desk).bytes)
+  expect again.reporters.by_id.values.map(reporter => reporter.name) == people
+  expect again.editors.by_id.values.map(editor => editor.name) == people
+  expect again.stories.values.map(story => story.brief.title) == people
+  for story in again.stories.values {
+    expect again.editors.at(story.editor).name == story.brief.title
+    expect story.reporter.map(id => again.reporters.at(id).name) == story.brief.title
   }
 }

@@ -46,7 +46,7 @@ pub fn decode(bytes: [u8]) -> Board {
   saved = json.decode_saved<SavedBoard>(bytes) catch e { fail Damaged { reason: "{e}" } }
   var desk = Board.new()
   for name in saved.editors {
-    _ = desk.add_editor(Editor { name }) catch _ {
+    _ = desk.add_saved_editor(Editor { name }) catch _ {
       fail Damaged { reason: "two editors are called {name}" }
     }
   }
@@ -62,7 +62,7 @@ fn add_reporter(edit desk: Board, saved: SavedReporter) {
     fail Damaged { reason: "{saved.name}'s shift doesn't end after it starts" }
   }
 
-  _ = desk.add_reporter(Reporter { name: saved.name, shift: Shift { start, end } }) catch _ {
+  _ = desk.add_saved_reporter(Reporter { name: saved.name, shift: Shift { start, end } }) catch _ {
     fail Damaged { reason: "two reporters are called {saved.name}" }
   }
 }
