@@ -53,7 +53,7 @@ pub fn Store.save(edit self, desk: Board, edit copies: List<Text>) {
   found = file_changes.snapshot(file)
   if found.bytes is some(bytes) and not @own.has(sha256(bytes)) and not @has_copy_of(bytes) {
     name = keep_copy(@folder, bytes)
-    copies.push(name)
+    copies.push_unique(name)
     @pending_copy = name
   }
 

@@ -28,6 +28,13 @@ for keys, expected in [("lzel\r", "too many ways"), ("y", "╭ Stories"), ("/sto
     board.press(keys, expected)
     print(f"{keys!r} took {time.monotonic() - began:.2f} s")
 
+# A hand edit of a file this size is kept too.
+with open("desk/board.json", "r+b") as file:
+    edited = file.read() + b"by hand"
+    file.write(b"by hand")
+board.press("ty\r", "board-copy-1.json")
+assert open("desk/board-copy-1.json", "rb").read() == edited
+
 saved = board.quit()
 assert [reporter["name"] for reporter in saved["reporters"]] == names
 holders = [story.get("reporter") for story in saved["stories"]]
