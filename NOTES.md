@@ -1,21 +1,7 @@
 # Notes
 
 ## Open questions about the spec
-- **What are a reporter's "hours"?** Here they're a shift, with a start and an end. A reporter's
-  capacity before a deadline is the part of the shift between now and that deadline.
-- **Does an estimate run down as the clock does?** Here it doesn't, since the board can't know what
-  a reporter is working on. It's the work that's left, and the desk lowers it by hand.
-- **May a reporter who's already behind be given more?** Here they may not, even if the new story is
-  due much later, since the spec says "each deadline". So an overdue story blocks its reporter until
-  the desk moves its deadline or takes it off the board.
-- **May an edit make a reporter late?** Here it may. A longer estimate, an earlier deadline or a
-  shorter shift is a fact and not a reassignment, so it's accepted and the late stories are flagged.
-- **Can one reporter have more than 20 stories?** Here they can, but their departure's proposal may
-  then say that there were too many ways to try, and flag a story that another plan would place.
-- **Does a minute that has begun still count?** Here it does, so at 10:00:59 there are still 60
-  minutes until 11:00. Leaving it out would refuse a story that fits exactly.
-
-REVIEWS.md has some smaller questions.
+There are none.
 
 ## Rules that must always hold
 1. Every story has exactly one editor, who is on the desk, and at most one reporter.
@@ -26,12 +12,30 @@ REVIEWS.md has some smaller questions.
 5. When a reporter leaves, no story is lost, and nobody else's story moves.
 6. A story with no reporter is flagged if nobody can take it in time, and not if somebody can.
 7. Closing the board doesn't lose the desk's work.
+8. The board never overwrites something that it didn't read or write without keeping it and saying
+   where.
+9. Every board that an earlier version opened still opens, unchanged.
 
 ## Other rules
+- A reporter's hours are a shift, with a start and an end. Their capacity before a deadline is the
+  part of the shift between now and that deadline.
+- A minute that has begun still counts, so at 10:00:59 there are 60 minutes until 11:00.
+- An estimate is the work that's left. It doesn't run down with the clock, so the desk lowers it.
+- A reporter who's behind can't be given more, even a story that's due much later. So an overdue
+  story blocks its reporter until the desk moves its deadline or takes it off the board.
+- An edit may make a reporter late. A longer estimate, an earlier deadline or a shorter shift is
+  accepted, and the late stories are flagged.
+- A reporter may have more than 20 stories, but their departure's proposal may then say that there
+  were too many ways to try, and flag a story that another plan would place.
 - A time with no date is the next time that the local clock shows it, so 9:00 typed at 10:00 is
   tomorrow. A shift is the next such one to end. The form shows how it's reading either.
 - A part of a minute in an estimate counts as a whole one. Dates run from 1970 to 9999.
-- Two reporters can't share a name, whatever its case, and nor can two editors. Titles may repeat.
+- A new reporter's name can't look like another reporter's, and likewise for editors. The comparison
+  ignores case, U+200B, U+2060 and U+FEFF, and then counts any run of Unicode white space as one
+  space, or as none at either end. A typed name or title that's then empty is refused as blank.
+  Titles may repeat.
+- A saved board may have names that look alike or blank. Only those that differ just in case, in
+  white space at either end or in how an accent is encoded count as one person there.
 - A proposal moves only the leaver's stories, and counts stories, not their hours, in placing as
   many as it can. It tries whoever has the most time first.
 - A proposal may be accepted with stories that have no taker. They stay, with no reporter.
@@ -42,12 +46,24 @@ REVIEWS.md has some smaller questions.
   edit was only to notes or to editors, which can't change who has time.
 - A proposal that hasn't been accepted is dropped when the board closes.
 - A reporter whose shift is over stays on the board, with no capacity, until they leave by `l`.
-- Only one copy of the program can have a board open. Edit board.json by hand only while none has.
+- Only one copy of the program can have a board open.
+- Before a save replaces a board.json that isn't what this board last read or wrote, those bytes are
+  kept under the first free name of the form board-copy-N.json, with the same permissions. If they
+  can't be, the save fails. A missing file needs no copy, and nor does what a failed save wrote.
+- The screen names a copy until the next key, not counting keys that arrive before it's painted.
+  Standard error names any copy that's made as the board closes, or that no key has dismissed.
+- A save that fails after making its copy uses the same one at the next try, and names it again when
+  it succeeds.
 - A board.json that can't be read, or that breaks a rule, is left alone, and the program exits with 1.
 - A save that fails is shown and tried again. If it still fails at the end, the board is printed.
-- If board.json is missing when the board closes, it's written again. If it has been damaged since
-  the last save, it's left alone, the board is printed, and the program exits with 1.
+- If board.json is missing when the board closes, it's written again. If there's nothing to save, a
+  file that was changed elsewhere is left alone. If that isn't a valid board, the board is printed,
+  and the program exits with 1.
+- Whenever the user's editor succeeds and the notes are the same, the screen says so until the next
+  key, in case the editor didn't wait.
+- Bytes in notes that aren't UTF-8 become `�`. Whenever notes come back with more of those than they
+  had, the screen warns until the next key, or standard error does if the board is being stopped.
 - If the user's editor fails after saving, the notes don't change, and the board says where the
-  draft is.
+  draft is. Keys are dropped for half a second after it fails.
 - If the board is stopped by a signal or a closed terminal while notes are open, the story gets what
   was last saved in the editor. That holds too if the editor failed less than half a second before.

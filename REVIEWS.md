@@ -17,9 +17,9 @@ three minutes of generated and damaged test inputs.
 The claims also let an action be refused for no reason, and let an edit drop an open proposal. The
 code did neither, and both are now ruled out.
 
-### For the owner to decide
-Each of these was seen, and is left as it is because the spec doesn't settle it. NOTES.md has the
-larger questions.
+### Left for the owner
+Each of these was seen, and the spec didn't settle it. The owner has since decided them all, and
+NOTES.md has the rules that hold today.
 - **With more than 20 stories, the first bug remains,** under the words "There were too many ways to
   try them all". Twenty briefs and that feature show it. Each story added to the limit would double
   the wait, which is up to 4 seconds at 20.
