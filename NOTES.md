@@ -1,7 +1,10 @@
 # Notes
 
 ## Open questions about the spec
-There are none.
+- What should a running story do while the clock is set back to before it was started? It can't gain
+  more than was counted, and has to match a board that was closed meanwhile (rule 12). So it holds
+  still until the clock is back at that minute, and rule 11 doesn't cover that wait. `h`, or pausing
+  and starting it, makes it count at once.
 
 ## Rules that must always hold
 1. Every story has exactly one editor, who is on the desk, and at most one reporter.
@@ -15,12 +18,36 @@ There are none.
 8. The board never overwrites something that it didn't read or write without keeping it and saying
    where.
 9. Every board that an earlier version opened still opens, unchanged.
+10. Each minute that passes takes at most one minute off a reporter's work, and none unless they're
+    on shift with a story running.
+11. While someone works on their earliest-due story and its hours haven't run out, time passing never
+    puts any of their stories further behind.
+12. Hours, marks and statuses are the same whether or not the board stayed open.
 
 ## Other rules
 - A reporter's hours are a shift, with a start and an end. Their capacity before a deadline is the
   part of the shift between now and that deadline.
 - A minute that has begun still counts, so at 10:00:59 there are 60 minutes until 11:00.
-- An estimate is the work that's left. It doesn't run down with the clock, so the desk lowers it.
+- An estimate is the work that's left. A running story's falls by a minute each time that the clock
+  reaches a new one, even while the board is closed. Every status, Free, picker, assignment and
+  proposal uses what's left at that minute. Time passing doesn't save the board.
+- `w` is refused while a proposal is open, then if the story has no reporter, and then outside the
+  shift, which includes its start but not its end. The help leaves it out during a proposal.
+- A story pauses when its reporter starts another, when it's unassigned or handed to someone else,
+  when the shift ends, or when the shift is changed to leave out the present minute. A leaver's runs
+  until the proposal is accepted. Only `w` restarts it, and changing a shift never recounts the past.
+- `h` sets what's left as of that minute, and a running story goes on running. No other edit of a
+  story disturbs its count.
+- A story whose count would reach zero stays at one minute until `h` gives it new hours. It's flagged
+  with `! check in` where it would be `on time`, except in a proposal.
+- A clock that's set back returns the minutes that were counted since the story was last started,
+  given hours or had its reporter's shift changed. If it's set back into the shift, that also undoes
+  the pause at the shift's end.
+- If finishing a story that's just been started would leave short one of its reporter's that's due
+  earlier, the screen says until the next key when they must switch to their first story. That's the
+  last minute at which all the earlier ones are on time, or the present one. It starts anyway.
+- In a proposal, a reporter's `*` is for a story of their own, and not one that they would receive.
+- An open picker's hours follow the clock, but its order doesn't change.
 - A reporter who's behind can't be given more, even a story that's due much later. So an overdue
   story blocks its reporter until the desk moves its deadline or takes it off the board.
 - An edit may make a reporter late. A longer estimate, an earlier deadline or a shorter shift is
@@ -55,6 +82,7 @@ There are none.
 - A save that fails after making its copy uses the same one at the next try, and names it again when
   it succeeds.
 - A board.json that can't be read, or that breaks a rule, is left alone, and the program exits with 1.
+  That includes a running story with no reporter, or two for one reporter.
 - A save that fails is shown and tried again. If it still fails at the end, the board is printed.
 - If board.json is missing when the board closes, it's written again. If there's nothing to save, a
   file that was changed elsewhere is left alone. If that isn't a valid board, the board is printed,
