@@ -129,7 +129,8 @@ pub fn App.perform(edit self, action: Action) {
   // A proposal is fresh when it's made. Until it's adjusted, it's made again whenever anyone's
   // hours or work change.
   claim if @proposal is some(proposed) and proposed.origin is not :adjusted {
-    if action is :begin_departure(_) | :propose_again or not has_same_hours(old @desk, @desk) {
+    if action is :begin_departure(_) | :propose_again
+        or not has_same_hours(old @desk, @desk, @clock.now) {
       proposed.is_fresh(@desk, @clock.now)
     }
   }

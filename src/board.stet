@@ -1,4 +1,6 @@
 // The desk's stories, reporters and editors, and every change that can be made to them.
+part countdown
+
 import idmap { Id, IdMap, NamedIdMap }
 import unicode
 import ./capacity { Job, Minute, Shift, Work, Workload, is_feasible }
@@ -10,10 +12,17 @@ pub type Name = Text where not it.is_empty(), "can't be blank"
 pub data Editor { name: Name }
 pub data Reporter { name: Name, shift: Shift }
 
-// What a story is, apart from who has it.
+// What a story is, apart from who has it. If it has a stint, `work` is what was left when that
+// began, so ask `Story.work_left`.
 pub data Brief { title: Name, deadline: Minute, work: Work, notes: Text = "" }
 
-pub data Story { brief: Brief, editor: Id<Editor>, reporter: Id<Reporter>? = none }
+pub data Story {
+  brief: Brief,
+  editor: Id<Editor>,
+  reporter: Id<Reporter>? = none,
+  // The part of its reporter's shift in which it's worked on, unless it's paused first.
+  stint: Shift? = none,
+}
 
 // Who is to take each of some stories. If a reporter is leaving, any story of theirs that isn't
 // listed is left with no reporter.
@@ -104,15 +113,15 @@ pub spec fn is_reassigned(before: Board, after: Board, change: Reassignment) -> 
 }
 
 // The same people have the same shifts and the same work, which is due at the same times.
-pub spec fn has_same_hours(before: Board, after: Board) -> Bool {
+pub spec fn has_same_hours(before: Board, after: Board, now: Minute) -> Bool {
   every id: Id<Reporter> {
     after.reporters.get(id)?.shift == before.reporters.get(id)?.shift
-  } and every id: Id<Story> { assignment(after, id) == assignment(before, id) }
+  } and every id: Id<Story> { assignment(after, id, now) == assignment(before, id, now) }
 }
 
-spec fn assignment(desk: Board, id: Id<Story>) -> (Id<Reporter>, Minute, Work)? {
+spec fn assignment(desk: Board, id: Id<Story>, now: Minute) -> (Id<Reporter>, Minute, Work)? {
   story = try desk.stories.get(id)
-  (try story.reporter, story.brief.deadline, story.brief.work)
+  (try story.reporter, story.brief.deadline, story.work_left(now))
 }
 
 pub spec fn Board.has_editor_like(self, name: Str) -> Bool {
@@ -272,7 +281,7 @@ pub fn Board.is_well_formed(self, change: Reassignment) -> Bool {
 pub spec fn Board.is_in_time(self, change: Reassignment, now: Minute) -> Bool {
   every _, taker in change.takers {
     @reporters.get(taker) is some(reporter)
-      and is_feasible(reporter.shift, jobs_of(reassigned(@stories, change), taker), now)
+      and is_feasible(reporter.shift, jobs_of(reassigned(@stories, change), taker, now), now)
   }
 }
 
@@ -354,7 +363,7 @@ pub spec fn Board.are_workloads(
     loads.has(id) == (@reporters.has(id) and id != leaver)
       and if loads.get(id) is some(load) {
         load.shift == @reporters.at(id).shift
-          and load.jobs == jobs_of(stories, id)
+          and load.jobs == jobs_of(stories, id, now)
           and load.now == now
       }
   }
@@ -414,20 +423,20 @@ spec fn reporter_after(
   }
 }
 
-pub spec fn jobs_of(stories: IdMap<Story>, reporter: Id<Reporter>) -> [Job] {
+pub spec fn jobs_of(stories: IdMap<Story>, reporter: Id<Reporter>, now: Minute) -> [Job] {
   stories.values
     .filter(story => story.reporter == reporter)
-    .map(story => Job { deadline: story.brief.deadline, work: story.brief.work })
+    .map(story => Job { deadline: story.brief.deadline, work: story.work_left(now) })
 }
 
-pub fn Brief.job(self) -> Job { Job { deadline: @deadline, work: @work } }
-
 fn workload(stories: IdMap<Story>, reporter: Id<Reporter>, shift: Shift, now: Minute) -> Workload {
-  claim result.jobs == jobs_of(stories, reporter) and result.shift == shift and result.now == now
+  claim result.jobs == jobs_of(stories, reporter, now)
+    and result.shift == shift
+    and result.now == now
 
   var jobs = List<Job>()
   for story in stories.values {
-    if story.reporter == reporter { jobs.push(story.brief.job()) }
+    if story.reporter == reporter { jobs.push(story.job(now)) }
   }
 
   Workload(shift, jobs, now)

@@ -21,6 +21,8 @@ pub fn Shift.minutes_left(self, now: Minute, deadline: Minute) -> Size {
   if first < last { last - first } else { 0 }
 }
 
+pub fn Shift.includes(self, minute: Minute) -> Bool { @start <= minute < @end }
+
 spec fn capacity_before(shift: Shift, now: Int, deadline: Int) -> Int {
   max(0, min(shift.end, deadline) - max(shift.start, now))
 }

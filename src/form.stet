@@ -47,8 +47,8 @@ pub fn change_deadline(story: Id<Story>, brief: Brief, clock: WallClock) -> Form
   change_story(story, brief, Field { kind: :deadline, placeholder: clock.as_typed(brief.deadline) })
 }
 
-pub fn change_hours(story: Id<Story>, brief: Brief) -> Form {
-  change_story(story, brief, Field { kind: :hours, placeholder: show_minutes(brief.work) })
+pub fn change_hours(story: Id<Story>, brief: Brief, left: Work) -> Form {
+  change_story(story, brief, Field { kind: :hours, placeholder: show_minutes(left) })
 }
 
 fn change_story(story: Id<Story>, brief: Brief, take field: Field) -> Form {

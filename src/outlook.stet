@@ -39,7 +39,7 @@ pub fn Outlook.new(desk: Board, now: Minute) -> Outlook {
 
   workloads = desk.workloads(now)
   rows = desk.in_deadline_order(desk.stories.ids())
-    .map(id => Row { story: id, status: status_of(desk.stories.at(id), workloads) })
+    .map(id => Row { story: id, status: status_of(desk.stories.at(id), workloads, now) })
 
   Outlook { rows, workloads }
 }
@@ -52,7 +52,7 @@ spec fn is_true_of(status: Status, story: Story, desk: Board, now: Minute) -> Bo
       and status.is_flagged() != can_be_taken(story, desk, desk.stories, none, now)
   missing = -spare(
     desk.reporters.at(reporter).shift,
-    jobs_of(desk.stories, reporter),
+    jobs_of(desk.stories, reporter, now),
     now,
     story.brief.deadline,
   )
@@ -72,16 +72,16 @@ pub spec fn can_be_taken(
   leaver: Id<Reporter>?,
   now: Minute,
 ) -> Bool {
-  job = Job { deadline: story.brief.deadline, work: story.brief.work }
+  job = Job { deadline: story.brief.deadline, work: story.work_left(now) }
   any id: Id<Reporter> {
     desk.reporters.get(id) is some(reporter)
       and id != leaver
-      and is_feasible(reporter.shift, jobs_of(stories, id) + [job], now)
+      and is_feasible(reporter.shift, jobs_of(stories, id, now) + [job], now)
   }
 }
 
-fn status_of(story: Story, workloads: Map<Id<Reporter>, Workload>) -> Status {
-  reporter = story.reporter else return unassigned_status(story.brief.job(), workloads)
+fn status_of(story: Story, workloads: Map<Id<Reporter>, Workload>, now: Minute) -> Status {
+  reporter = story.reporter else return unassigned_status(story.job(now), workloads)
   left = workloads[reporter].spare_at(story.brief.deadline)
   if left < 0 { :short(-left) } else { :on_time }
 }

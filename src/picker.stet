@@ -38,18 +38,19 @@ pub fn of_stories(state: App) -> Picker {
 // Lists everyone but the story's own reporter, beginning with whoever has the most time for it.
 pub fn of_takers(state: App, story: Id<Story>) -> Picker {
   brief = state.desk.stories.at(story).brief
+  work = state.desk.stories.at(story).work_left(state.clock.now)
   rooms = state.reporters
     .filter(id => id != state.reporter_of(story))
     .map(id => (id, state.outlook.workloads[id].room(brief.deadline)))
 
   choices = rooms.sorted_by(((_, room)) => -room).map(((id, room)) => Choice {
     name: state.desk.reporters.at(id).name,
-    detail: "{if room < brief.work { "only " } else { "" }}{show_minutes(room)} free",
-    is_unlikely: room < brief.work,
+    detail: "{if room < work { "only " } else { "" }}{show_minutes(room)} free",
+    is_unlikely: room < work,
     action: :assign(story, id),
   })
 
-  Picker { title: "Who takes {brief.title} ({show_minutes(brief.work)})?", choices }
+  Picker { title: "Who takes {brief.title} ({show_minutes(work)})?", choices }
 }
 
 pub fn of_leavers(state: App) -> Picker {

@@ -26,7 +26,7 @@ pub fn Proposal.new(desk: Board, leaver: Id<Reporter>, now: Minute) -> Proposal 
 
   stories = desk.in_deadline_order(desk.stories_reported_by(leaver))
   staying = desk.workloads_after(Reassignment { takers: Map(), leaver }, now)
-  found = planner.plan(stories.map(id => desk.stories.at(id).brief.job()), staying.values())
+  found = planner.plan(stories.map(id => desk.stories.at(id).job(now)), staying.values())
 
   proof no_repeats(desk.stories, leaver, stories)
   reporters = staying.keys()
@@ -125,7 +125,8 @@ pub fn Proposal.outlook(self, desk: Board, now: Minute) -> Outlook {
       and if @takers.get(row.story) is some(taker) {
         row.status is :on_time | :short(_)
           and desk.reporters.get(taker) is some(reporter)
-          and row.status.is_flagged() != is_feasible(reporter.shift, jobs_of(after, taker), now)
+          and row.status.is_flagged()
+            != is_feasible(reporter.shift, jobs_of(after, taker, now), now)
       } else {
         row.status is :open | :no_taker
           and row.status.is_flagged() != can_be_taken(story, desk, after, @leaver, now)
@@ -135,7 +136,7 @@ pub fn Proposal.outlook(self, desk: Board, now: Minute) -> Outlook {
   workloads = desk.workloads_after(@reassignment(), now)
   stories = desk.in_deadline_order(desk.stories_reported_by(@leaver))
   rows = stories.map(story => {
-    job = desk.stories.at(story).brief.job()
+    job = desk.stories.at(story).job(now)
     taker = @takers.get(story)
       else return Row { story, status: outlook.unassigned_status(job, workloads) }
     shortfall = workloads[taker].shortfall()

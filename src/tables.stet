@@ -42,7 +42,7 @@ pub fn stories(edit state: App) {
       match column {
         0 => ui.label(story.brief.title)
         1 => ui.label(state.clock.show(story.brief.deadline), align: :right)
-        2 => ui.label(show_minutes(story.brief.work), align: :right)
+        2 => ui.label(show_minutes(story.work_left(state.clock.now)), align: :right)
         3 => ui.label(
           if state.reporter_of(row.story) is some(id) {
             state.desk.reporters.at(id).name

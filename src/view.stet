@@ -137,7 +137,10 @@ fn story_keys(edit state: App, story: Id<Story>) {
     state.dialog = :form(form.change_deadline(story, brief, state.clock))
   }
 
-  if ui.is_pressed(:char('h')) { state.dialog = :form(form.change_hours(story, brief)) }
+  if ui.is_pressed(:char('h')) {
+    left = state.desk.stories.at(story).work_left(state.clock.now)
+    state.dialog = :form(form.change_hours(story, brief, left))
+  }
 
   if ui.is_pressed(:char('t')) { state.dialog = :form(form.change_title(story, brief)) }
 

@@ -1,18 +1,18 @@
 // Why the planner's rule, which is about positions in lists, is the same as the board's.
 part of proposal
 
-spec fn work_if_due(stories: IdMap<Story>, id: Id<Story>, minute: Minute) -> Int {
+spec fn work_if_due(stories: IdMap<Story>, id: Id<Story>, now: Minute, minute: Minute) -> Int {
   story = stories.get(id) else return 0
-  if story.brief.deadline <= minute { story.brief.work } else { 0 }
+  if story.brief.deadline <= minute { story.work_left(now) } else { 0 }
 }
 
 spec fn stories_of(stories: IdMap<Story>, reporter: Id<Reporter>) -> [Id<Story>] {
   stories.ids().filter(id => stories.get(id)?.reporter == reporter)
 }
 
-spec fn jobs_for(stories: IdMap<Story>, ids: [Id<Story>]) -> [Job] {
+spec fn jobs_for(stories: IdMap<Story>, ids: [Id<Story>], now: Minute) -> [Job] {
   ids.map(id => if stories.get(id) is some(story) {
-    Job { deadline: story.brief.deadline, work: story.brief.work }
+    Job { deadline: story.brief.deadline, work: story.work_left(now) }
   } else {
     Job { deadline: 0, work: 1 }
   })
@@ -25,10 +25,10 @@ proof fn no_repeats(stories: IdMap<Story>, reporter: Id<Reporter>, ids: [Id<Stor
   }
 }
 
-proof fn work_by_ids(stories: IdMap<Story>, reporter: Id<Reporter>, minute: Minute) {
-  claim work_due_by(jobs_of(stories, reporter), minute)
+proof fn work_by_ids(stories: IdMap<Story>, reporter: Id<Reporter>, now: Minute, minute: Minute) {
+  claim work_due_by(jobs_of(stories, reporter, now), minute)
     == stories.ids().sum(id => if stories.get(id)?.reporter == reporter {
-      work_if_due(stories, id, minute)
+      work_if_due(stories, id, now, minute)
     } else {
       0
     })
@@ -42,22 +42,23 @@ proof fn work_gained(
   leaver: Id<Reporter>,
   change: Reassignment,
   taker: Id<Reporter>,
+  now: Minute,
   minute: Minute,
 ) {
   require change.leaver == leaver and desk.is_well_formed(change) and taker != leaver
 
   spec before = reassigned(desk.stories, Reassignment { takers: Map(), leaver })
   spec after = reassigned(desk.stories, change)
-  claim work_due_by(jobs_of(after, taker), minute)
-    == work_due_by(jobs_of(before, taker), minute)
+  claim work_due_by(jobs_of(after, taker, now), minute)
+    == work_due_by(jobs_of(before, taker, now), minute)
       + stories_of(desk.stories, leaver).sum(id => if change.takers.get(id) == taker {
-        work_if_due(desk.stories, id, minute)
+        work_if_due(desk.stories, id, now, minute)
       } else {
         0
       })
 
-  work_by_ids(before, taker, minute)
-  work_by_ids(after, taker, minute)
+  work_by_ids(before, taker, now, minute)
+  work_by_ids(after, taker, now, minute)
 }
 
 // What the planner is told: the leaver's stories in some order, and everyone else's workloads.
@@ -109,24 +110,28 @@ proof fn same_work(
   require change.leaver == leaver and desk.is_well_formed(change) and position < staying.size
 
   spec taker = staying.keys()[position]
-  claim work_due_by(jobs_of(reassigned(desk.stories, change), taker), minute)
+  claim work_due_by(jobs_of(reassigned(desk.stories, change), taker, now), minute)
     == work_due_by(staying.values()[position].jobs, minute)
-      + planner.work_given(jobs_for(desk.stories, stories), plan, position, minute)
+      + planner.work_given(jobs_for(desk.stories, stories, now), plan, position, minute)
 
   prove staying.get(taker) == staying.values()[position]
-  work_gained(desk, leaver, change, taker, minute)
+  work_gained(desk, leaver, change, taker, now, minute)
   permutation_sum(
     stories,
     stories_of(desk.stories, leaver),
-    id => if change.takers.get(id) == taker { work_if_due(desk.stories, id, minute) } else { 0 },
+    id => if change.takers.get(id) == taker {
+      work_if_due(desk.stories, id, now, minute)
+    } else {
+      0
+    },
   )
   prove every at, story in stories {
     desk.stories.has(story) and (plan[at] == position) == (change.takers.get(story) == taker)
   }
 
-  prove planner.work_given(jobs_for(desk.stories, stories), plan, position, minute)
+  prove planner.work_given(jobs_for(desk.stories, stories, now), plan, position, minute)
     == stories.sum(id => if change.takers.get(id) == taker {
-      work_if_due(desk.stories, id, minute)
+      work_if_due(desk.stories, id, now, minute)
     } else {
       0
     })
@@ -148,10 +153,10 @@ proof fn same_verdict(
 
   spec taker = staying.keys()[position]
   spec load = staying.values()[position]
-  spec jobs = jobs_of(reassigned(desk.stories, change), taker)
+  spec jobs = jobs_of(reassigned(desk.stories, change), taker, now)
   claim desk.reporters.get(taker) is some(reporter)
     and is_feasible(reporter.shift, jobs, now) == every minute: Minute {
-      planner.work_given(jobs_for(desk.stories, stories), plan, position, minute)
+      planner.work_given(jobs_for(desk.stories, stories, now), plan, position, minute)
         <= load.spare_by(minute)
     }
 
@@ -160,7 +165,7 @@ proof fn same_verdict(
   prove every minute: Minute {
     work_due_by(jobs, minute)
       == work_due_by(load.jobs, minute)
-        + planner.work_given(jobs_for(desk.stories, stories), plan, position, minute)
+        + planner.work_given(jobs_for(desk.stories, stories, now), plan, position, minute)
   } by {
     same_work(desk, leaver, now, stories, staying, plan, change, position, minute)
   }
@@ -180,7 +185,7 @@ proof fn plan_is_a_departure(
   require change.leaver == leaver, every id, _ in change.takers { stories.has(id) }
   claim desk.is_well_formed(change)
   claim desk.is_in_time(change, now)
-    == planner.fits(jobs_for(desk.stories, stories), staying.values(), plan)
+    == planner.fits(jobs_for(desk.stories, stories, now), staying.values(), plan)
   claim placed_by(desk, leaver, change) == planner.placed_on(plan)
 
   prove desk.is_well_formed(change)
@@ -188,11 +193,11 @@ proof fn plan_is_a_departure(
     desk.reporters.get(staying.keys()[position]) is some(reporter)
       and is_feasible(
         reporter.shift,
-        jobs_of(reassigned(desk.stories, change), staying.keys()[position]),
+        jobs_of(reassigned(desk.stories, change), staying.keys()[position], now),
         now,
       )
         == every minute: Minute {
-          planner.work_given(jobs_for(desk.stories, stories), plan, position, minute)
+          planner.work_given(jobs_for(desk.stories, stories, now), plan, position, minute)
             <= staying.values()[position].spare_by(minute)
         }
   } by {
@@ -213,12 +218,12 @@ proof fn most_of_any_departure(
   count: Int,
 ) {
   require is_problem(desk, leaver, now, stories, staying)
-  claim if planner.is_most(jobs_for(desk.stories, stories), staying.values(), count) {
+  claim if planner.is_most(jobs_for(desk.stories, stories, now), staying.values(), count) {
     places_most(desk, leaver, now, count)
   }
 
   prove every rival: Reassignment {
-    if planner.is_most(jobs_for(desk.stories, stories), staying.values(), count)
+    if planner.is_most(jobs_for(desk.stories, stories, now), staying.values(), count)
         and rival.leaver == leaver
         and desk.is_well_formed(rival)
         and desk.is_in_time(rival, now) {
