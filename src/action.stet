@@ -2,7 +2,7 @@
 import idmap { Id }
 import ./board {
   Board, Brief, Editor, Name, Reassignment, Reporter, Story, changes_only_editor,
-  changes_only_reporter, changes_only_story, is_reassigned,
+  changes_only_reporter, changes_only_story, is_given_hours, is_given_shift, is_reassigned,
 }
 import ./capacity { Minute, Shift, Work }
 import ./proposal { Proposal }
@@ -49,6 +49,7 @@ pub spec fn Action.is_carried_out(
   before: Board,
   after: Board,
   proposed: Reassignment?,
+  now: Minute,
 ) -> Bool {
   match self {
     :add_story(brief, editor) => any id: Id<Story> {
@@ -64,8 +65,7 @@ pub spec fn Action.is_carried_out(
         ..was,
         brief: Brief { ..was.brief, deadline },
       })
-    :set_work(id, work) => before.stories.get(id) is some(was)
-      and changes_only_story(before, after, id, Story { ..was, brief: Brief { ..was.brief, work } })
+    :set_work(id, work) => is_given_hours(before, after, id, work, now)
     :set_notes(id, notes) => before.stories.get(id) is some(was)
       and changes_only_story(before, after, id, Story {
         ..was,
@@ -81,20 +81,19 @@ pub spec fn Action.is_carried_out(
       and changes_only_story(before, after, id, Story { ..was, editor })
     :assign(_, _) | :unassign(_) if proposed is not none => identical(after, before)
     :assign(id, reporter) => before.stories.get(id) is some(was)
-      and changes_only_story(before, after, id, Story { ..was, reporter })
+      and changes_only_story(before, after, id, was.handed_to(reporter, now))
     :unassign(id) => before.stories.get(id) is some(was)
-      and changes_only_story(before, after, id, Story { ..was, reporter: none })
+      and changes_only_story(before, after, id, was.handed_to(none, now))
     :remove_story(id) => changes_only_story(before, after, id, none)
     :add_reporter(reporter) => any id: Id<Reporter> {
       not before.reporters.has(id) and changes_only_reporter(before, after, id, reporter)
     }
-    :set_shift(id, shift) => before.reporters.get(id) is some(was)
-      and changes_only_reporter(before, after, id, Reporter { ..was, shift })
+    :set_shift(id, shift) => is_given_shift(before, after, id, shift, now)
     :add_editor(editor) => any id: Id<Editor> {
       not before.editors.has(id) and changes_only_editor(before, after, id, editor)
     }
     :remove_editor(id) => changes_only_editor(before, after, id, none)
-    :accept_proposal => proposed is some(change) and is_reassigned(before, after, change)
+    :accept_proposal => proposed is some(change) and is_reassigned(before, after, change, now)
     :go_to(_) | :draft_story(_) | :begin_departure(_) | :propose_again | :cancel_departure =>
       identical(after, before)
   }

@@ -115,7 +115,8 @@ pub fn App.perform(edit self, action: Action) {
   spec is_forbidden =
     action.breaks_a_rule(old @desk, (old @proposal)?.reassignment(), old @clock.now)
   claim if @revision != old @revision {
-    not is_forbidden and action.is_carried_out(old @desk, @desk, (old @proposal)?.reassignment())
+    not is_forbidden
+      and action.is_carried_out(old @desk, @desk, (old @proposal)?.reassignment(), old @clock.now)
   } else {
     (is_forbidden or action is :add_reporter(_) | :add_editor(_)) and identical(@desk, old @desk)
   }
@@ -164,7 +165,8 @@ fn App.apply(edit self, action: Action) {
   spec is_forbidden =
     action.breaks_a_rule(old @desk, (old @proposal)?.reassignment(), old @clock.now)
   claim if succeeds {
-    not is_forbidden and action.is_carried_out(old @desk, @desk, (old @proposal)?.reassignment())
+    not is_forbidden
+      and action.is_carried_out(old @desk, @desk, (old @proposal)?.reassignment(), old @clock.now)
   } else {
     (is_forbidden or action is :add_reporter(_) | :add_editor(_)) and identical(@desk, old @desk)
   }
@@ -188,7 +190,7 @@ fn App.apply(edit self, action: Action) {
     }
     :set_title(story, title) => @desk.set_brief(story, Brief { ..@brief(story), title })
     :set_deadline(story, deadline) => @desk.set_brief(story, Brief { ..@brief(story), deadline })
-    :set_work(story, work) => @desk.set_brief(story, Brief { ..@brief(story), work })
+    :set_work(story, work) => @desk.set_work(story, work, @clock.now)
     :set_notes(story, notes) => @desk.set_brief(story, Brief { ..@brief(story), notes })
     :assign(story, taker) => @set_reporter(story, taker)
     :unassign(story) => @set_reporter(story, none)
@@ -199,7 +201,7 @@ fn App.apply(edit self, action: Action) {
     }
     :remove_story(story) => @desk.remove_story(story)
     :add_reporter(reporter) => _ = @desk.add_reporter(reporter)
-    :set_shift(reporter, shift) => @desk.set_shift(reporter, shift)
+    :set_shift(reporter, shift) => @desk.set_shift(reporter, shift, @clock.now)
     :begin_departure(leaver) => {
       @proposal = Proposal(@desk, leaver, @clock.now)
       @refresh()
@@ -224,6 +226,6 @@ fn App.open_proposal(self) -> read Proposal {
 
 fn App.set_reporter(edit self, story: Id<Story>, reporter: Id<Reporter>?) {
   if edit @proposal is some(proposed) { return proposed.set_taker(story, reporter) }
-  taker = reporter else return @desk.unassign(story)
+  taker = reporter else return @desk.unassign(story, @clock.now)
   @desk.reassign(Reassignment { takers: Map.of_pairs([(story, taker)]) }, @clock.now)
 }

@@ -95,7 +95,7 @@ pub spec fn changes_only_editor(
 }
 
 // Each story has the reporter that the reassignment gives it, any leaver has gone, and that's all.
-pub spec fn is_reassigned(before: Board, after: Board, change: Reassignment) -> Bool {
+pub spec fn is_reassigned(before: Board, after: Board, change: Reassignment, now: Minute) -> Bool {
   identical(after.editors, before.editors)
     and every id: Id<Reporter> {
       identical(
@@ -107,7 +107,7 @@ pub spec fn is_reassigned(before: Board, after: Board, change: Reassignment) -> 
       identical(
         after.stories.get(id),
         before.stories.get(id)
-          .map(was => Story { ..was, reporter: reporter_after(change, id, was.reporter) }),
+          .map(was => was.handed_to(reporter_after(change, id, was.reporter), now)),
       )
     }
 }
@@ -201,16 +201,6 @@ pub fn Board.add_saved_reporter(edit self, take reporter: Reporter) -> Id<Report
   @reporters.add(unicode.name_key(reporter.name), reporter) else fail NameTaken {}
 }
 
-pub fn Board.set_shift(edit self, reporter: Id<Reporter>, shift: Shift) {
-  require @reporters.has(reporter)
-  claim changes_only_reporter(old self, self, reporter, Reporter {
-    ..(old @reporters).at(reporter),
-    shift,
-  })
-
-  @reporters.at(reporter).shift = shift
-}
-
 // A story begins with no reporter.
 pub fn Board.add_story(edit self, take brief: Brief, editor: Id<Editor>) -> Id<Story> {
   require @editors.has(editor)
@@ -251,14 +241,11 @@ pub fn Board.restore_reporter(edit self, story: Id<Story>, reporter: Id<Reporter
   @stories.at(story).reporter = reporter
 }
 
-pub fn Board.unassign(edit self, story: Id<Story>) {
+pub fn Board.unassign(edit self, story: Id<Story>, now: Minute) {
   require @stories.has(story)
-  claim changes_only_story(old self, self, story, Story {
-    ..(old @stories).at(story),
-    reporter: none,
-  })
+  claim changes_only_story(old self, self, story, (old @stories).at(story).handed_to(none, now))
 
-  @stories.at(story).reporter = none
+  @stories.at(story).hand_to(none, now)
 }
 
 pub fn Board.stories_reported_by(self, reporter: Id<Reporter>) -> List<Id<Story>> {
@@ -281,7 +268,7 @@ pub fn Board.is_well_formed(self, change: Reassignment) -> Bool {
 pub spec fn Board.is_in_time(self, change: Reassignment, now: Minute) -> Bool {
   every _, taker in change.takers {
     @reporters.get(taker) is some(reporter)
-      and is_feasible(reporter.shift, jobs_of(reassigned(@stories, change), taker, now), now)
+      and is_feasible(reporter.shift, jobs_of(reassigned(@stories, change, now), taker, now), now)
   }
 }
 
@@ -292,27 +279,25 @@ pub fn Board.reassign(edit self, change: Reassignment, now: Minute) {
   claim succeeds == (old self).is_in_time(change, now)
 
   claim if succeeds {
-    identical(@stories, reassigned(old @stories, change))
+    identical(@stories, reassigned(old @stories, change, now))
   } else {
     identical(self, old self)
   }
 
-  claim if succeeds { is_reassigned(old self, self, change) }
+  claim if succeeds { is_reassigned(old self, self, change, now) }
   claim change.leaver is not none or identical(@reporters, old @reporters)
 
   // A departure loses no story, and doesn't touch a story that was someone else's.
   claim every id: Id<Story> {
     if (old @stories).get(id) is some(was) {
       @stories.get(id) is some(story)
-        and story.brief == was.brief
+        and story.paused(now).brief == was.paused(now).brief
         and story.editor == was.editor
-        and (change.leaver is none
-          or was.reporter == change.leaver
-          or story.reporter == was.reporter)
+        and (change.leaver is none or was.reporter == change.leaver or story == was)
     }
   }
 
-  after = reassigned(@stories, change)
+  after = reassigned(@stories, change, now)
   for _, taker in change.takers {
     shortfall = workload(after, taker, @reporters.at(taker).shift, now).shortfall()
     if shortfall > 0 { fail Overloaded { reporter: taker, shortfall } }
@@ -328,9 +313,9 @@ pub fn Board.workloads_after(
   change: Reassignment,
   now: Minute,
 ) -> Map<Id<Reporter>, Workload> {
-  claim @are_workloads(result, reassigned(@stories, change), change.leaver, now)
+  claim @are_workloads(result, reassigned(@stories, change, now), change.leaver, now)
 
-  @workloads_from(reassigned(@stories, change), change.leaver, now)
+  @workloads_from(reassigned(@stories, change, now), change.leaver, now)
 }
 
 pub fn Board.workloads(self, now: Minute) -> Map<Id<Reporter>, Workload> {
@@ -378,12 +363,12 @@ pub fn Board.in_deadline_order(self, take stories: List<Id<Story>>) -> List<Id<S
   )
 }
 
-pub fn reassigned(stories: IdMap<Story>, change: Reassignment) -> IdMap<Story> {
+pub fn reassigned(stories: IdMap<Story>, change: Reassignment, now: Minute) -> IdMap<Story> {
   claim result.ids() == stories.ids()
   claim every id: Id<Story> { result.has(id) == stories.has(id) }
   claim every id: Id<Story> {
     if stories.get(id) is some(was) {
-      result.at(id) == Story { ..was, reporter: reporter_after(change, id, was.reporter) }
+      result.at(id) == was.handed_to(reporter_after(change, id, was.reporter), now)
     }
   }
 
@@ -392,18 +377,21 @@ pub fn reassigned(stories: IdMap<Story>, change: Reassignment) -> IdMap<Story> {
   for at, id in ids {
     invariant every other: Id<Story> {
       if stories.get(other) is some(was) {
-        after.at(other).reporter
+        after.at(other)
           == if ids[..at].has(other) {
-            reporter_after(change, other, was.reporter)
+            was.handed_to(reporter_after(change, other, was.reporter), now)
           } else {
-            was.reporter
+            was
           }
       }
     }
 
     edit story = after.at(id)
-    if story.reporter == change.leaver { story.reporter = none }
-    if change.takers.get(id) is some(taker) { story.reporter = taker }
+    if change.takers.get(id) is some(taker) {
+      story.hand_to(taker, now)
+    } else if story.reporter == change.leaver {
+      story.hand_to(none, now)
+    }
   }
 
   after

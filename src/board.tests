@@ -56,7 +56,7 @@ test "what a reporter already has counts against a new story" {
   desk.reassign(all_to(ann, stories[..2]), 600)
   expect desk.reassign(all_to(ann, stories[2..]), 600) fails Overloaded { shortfall: 60, .. }
 
-  desk.unassign(stories[0])
+  desk.unassign(stories[0], 600)
   desk.reassign(all_to(ann, stories[2..]), 600)
 }
 

@@ -23,6 +23,22 @@ fn Story.pause(edit self, now: Minute) {
   @stint = none
 }
 
+fn Story.hand_to(edit self, reporter: Id<Reporter>?, now: Minute) {
+  if reporter == @reporter { return }
+  @pause(now)
+  @reporter = reporter
+}
+
+// A paused story keeps what's left.
+pub spec fn Story.paused(self, now: Minute) -> Story {
+  Story { ..self, brief: Brief { ..@brief, work: @work_left(now) }, stint: none }
+}
+
+// A story pauses when it changes hands, and not otherwise.
+pub spec fn Story.handed_to(self, reporter: Id<Reporter>?, now: Minute) -> Story {
+  if reporter == @reporter { self } else { Story { ..@paused(now), reporter } }
+}
+
 // Returns the story that a reporter is working on, or was when their shift ended.
 fn Board.story_in_hand(self, reporter: Id<Reporter>) -> Id<Story>? {
   @stories.ids()
@@ -42,4 +58,82 @@ pub fn Board.pause(edit self, story: Id<Story>, now: Minute) {
   require @stories.has(story)
 
   @stories.at(story).pause(now)
+}
+
+// The story has these hours, which count from this minute if it was running, and that's all.
+pub spec fn is_given_hours(
+  before: Board,
+  after: Board,
+  id: Id<Story>,
+  work: Work,
+  now: Minute,
+) -> Bool {
+  before.stories.get(id) is some(was) and changes_only_story(before, after, id, Story {
+    ..was,
+    brief: Brief { ..was.brief, work },
+    stint: if was.is_running(now) { before.rest_of_shift(was.reporter, now) } else { none },
+  })
+}
+
+// The reporter has this shift, and their stories have what they had left. One goes on running if
+// the shift includes this minute. Nothing else changes.
+pub spec fn is_given_shift(
+  before: Board,
+  after: Board,
+  reporter: Id<Reporter>,
+  shift: Shift,
+  now: Minute,
+) -> Bool {
+  before.reporters.get(reporter) is some(was)
+    and differs_only_at(before.reporters.by_id, after.reporters.by_id, reporter, Reporter {
+      ..was,
+      shift,
+    })
+    and identical(after.editors, before.editors)
+    and every id: Id<Story> {
+      after.stories.get(id) == before.stories.get(id).map(story => if story.reporter != reporter {
+        story
+      } else if story.is_running(now) and shift.start <= now < shift.end {
+        Story { ..story.paused(now), stint: after.rest_of_shift(reporter, now) }
+      } else {
+        story.paused(now)
+      })
+    }
+}
+
+spec fn Board.rest_of_shift(self, reporter: Id<Reporter>?, now: Minute) -> Shift? {
+  shift = (try @reporters.get(try reporter)).shift
+  if now < shift.end { Shift { start: max(now, shift.start), end: shift.end } } else { none }
+}
+
+// Sets what's left as of this minute. A running story goes on running.
+pub fn Board.set_work(edit self, story: Id<Story>, work: Work, now: Minute) {
+  require @stories.has(story)
+  claim is_given_hours(old self, self, story, work, now)
+
+  edit changed = @stories.at(story)
+  was_running = changed.is_running(now)
+  changed.pause(now)
+  changed.brief.work = work
+  if was_running and changed.reporter is some(reporter) {
+    // A clock that was set back may show a time before the shift.
+    shift = @reporters.at(reporter).shift
+    changed.stint = Shift { start: max(now, shift.start), end: shift.end }
+  }
+}
+
+// The minutes so far are counted by the old shift. A story runs on only if the new one includes
+// this minute.
+pub fn Board.set_shift(edit self, reporter: Id<Reporter>, shift: Shift, now: Minute) {
+  require @reporters.has(reporter)
+  claim is_given_shift(old self, self, reporter, shift, now)
+
+  if @story_in_hand(reporter) is some(id) {
+    edit story = @stories.at(id)
+    runs_on = story.is_running(now) and shift.includes(now)
+    story.pause(now)
+    if runs_on { story.stint = Shift { start: now, end: shift.end } }
+  }
+
+  @reporters.at(reporter).shift = shift
 }

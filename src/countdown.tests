@@ -1,4 +1,5 @@
-import ./board { Board }
+import ./board { Board, Reassignment }
+import ./capacity { Shift }
 import ./outlook { Outlook }
 import ./sample { at }
 
@@ -46,4 +47,67 @@ test "someone who works to plan stays on time" {
   var desk = sample.desk()
   desk.start(sample.story(desk, "Harbor fire"), at(10))
   expect Outlook(desk, at(10, 59)).rows.all(row => row.status is :on_time)
+}
+
+fn give_budget_to(edit desk: Board, key: Text, now: Int) {
+  takers = Map.of_pairs([(sample.story(desk, "Council budget"), sample.reporter(desk, key))])
+  desk.reassign(Reassignment { takers }, now)
+}
+
+test "a story pauses when it's unassigned, handed over or left behind" {
+  var desk = working()
+  match each("unassigned", "handed over", "left behind") {
+    "unassigned" => desk.unassign(sample.story(desk, "Council budget"), at(10, 40))
+    "handed over" => give_budget_to(edit desk, "cy", at(10, 40))
+    else => desk.reassign(
+      Reassignment { takers: Map(), leaver: sample.reporter(desk, "ann") },
+      at(10, 40),
+    )
+  }
+
+  expect left(desk, "Council budget", at(11)) == (50, false)
+}
+
+test "new hours count from their own minute, and neither start nor pause a story" {
+  var desk = working()
+  for title in ["Council budget", "Mayor profile"] {
+    desk.set_work(sample.story(desk, title), 45, at(10, 20))
+  }
+
+  expect left(desk, "Council budget", at(10, 30)) == (35, true)
+  expect left(desk, "Mayor profile", at(10, 30)) == (45, false)
+}
+
+test "new hours that are set while the clock shows a time before the shift wait for it" {
+  var desk = working()
+  desk.set_work(sample.story(desk, "Council budget"), 45, at(8))
+  expect left(desk, "Council budget", at(9, 5)) == (40, true)
+}
+
+fn set_anns_shift(edit desk: Board, start: Int, end: Int, now: Int) {
+  desk.set_shift(sample.reporter(desk, "ann"), Shift { start, end }, now)
+}
+
+test "a new shift keeps a story running just if it includes the present minute" {
+  var desk = working()
+  (start, end, expected) = each(
+    (at(10, 20), at(17), (50, true)),
+    (at(9), at(10, 21), (69, false)),
+    (at(10, 21), at(17), (70, false)),
+    (at(9), at(10, 20), (70, false)),
+    (at(9), at(10, 5), (70, false)),
+  )
+  set_anns_shift(edit desk, start, end, at(10, 20))
+  expect left(desk, "Council budget", at(10, 40)) == expected
+}
+
+test "once a shift has ended, neither a longer one nor new hours restart its story" {
+  var desk = working()
+  set_anns_shift(edit desk, at(9), at(10, 30), at(10))
+  if each(false, true) {
+    desk.set_work(sample.story(desk, "Council budget"), 60, at(10, 30))
+  }
+
+  set_anns_shift(edit desk, at(9), at(17), at(10, 30))
+  expect left(desk, "Council budget", at(11)) == (60, false)
 }

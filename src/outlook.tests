@@ -14,7 +14,7 @@ test "stories are listed by deadline, and fall short as time passes" {
 
 test "a story with no reporter is flagged from the minute that nobody can take it" {
   var desk = sample.desk()
-  desk.unassign(sample.story(desk, "Harbor fire"))
+  desk.unassign(sample.story(desk, "Harbor fire"), at(10))
   expect statuses(desk, at(10))[0] == :open
   expect statuses(desk, at(10, 1))[0] == :no_taker
 }

@@ -117,7 +117,7 @@ pub fn Proposal.refresh(edit self, desk: Board, now: Minute) {
 // Returns how the leaver's stories would fare. One is short if its taker would be late for
 // anything, since that's what the board would refuse.
 pub fn Proposal.outlook(self, desk: Board, now: Minute) -> Outlook {
-  spec after = reassigned(desk.stories, @reassignment())
+  spec after = reassigned(desk.stories, @reassignment(), now)
   claim desk.are_workloads(result.workloads, after, @leaver, now)
   claim is_permutation(result.rows.map(row => row.story), desk.stories_reported_by(@leaver))
   claim every row in result.rows {

@@ -10,7 +10,7 @@ test "a board reads back, with its notes and a reporter who has fallen behind" {
     notes: "Call \"Zoë\"\n",
   })
 
-  desk.unassign(sample.story(desk, "School strike"))
+  desk.unassign(sample.story(desk, "School strike"), at(10))
 
   again = decode(encode(desk).bytes)
   expect again.stories.values == desk.stories.values

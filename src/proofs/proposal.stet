@@ -47,8 +47,8 @@ proof fn work_gained(
 ) {
   require change.leaver == leaver and desk.is_well_formed(change) and taker != leaver
 
-  spec before = reassigned(desk.stories, Reassignment { takers: Map(), leaver })
-  spec after = reassigned(desk.stories, change)
+  spec before = reassigned(desk.stories, Reassignment { takers: Map(), leaver }, now)
+  spec after = reassigned(desk.stories, change, now)
   claim work_due_by(jobs_of(after, taker, now), minute)
     == work_due_by(jobs_of(before, taker, now), minute)
       + stories_of(desk.stories, leaver).sum(id => if change.takers.get(id) == taker {
@@ -72,7 +72,7 @@ spec fn is_problem(
   is_permutation(stories, stories_of(desk.stories, leaver))
     and desk.are_workloads(
       staying,
-      reassigned(desk.stories, Reassignment { takers: Map(), leaver }),
+      reassigned(desk.stories, Reassignment { takers: Map(), leaver }, now),
       leaver,
       now,
     )
@@ -110,7 +110,7 @@ proof fn same_work(
   require change.leaver == leaver and desk.is_well_formed(change) and position < staying.size
 
   spec taker = staying.keys()[position]
-  claim work_due_by(jobs_of(reassigned(desk.stories, change), taker, now), minute)
+  claim work_due_by(jobs_of(reassigned(desk.stories, change, now), taker, now), minute)
     == work_due_by(staying.values()[position].jobs, minute)
       + planner.work_given(jobs_for(desk.stories, stories, now), plan, position, minute)
 
@@ -153,7 +153,7 @@ proof fn same_verdict(
 
   spec taker = staying.keys()[position]
   spec load = staying.values()[position]
-  spec jobs = jobs_of(reassigned(desk.stories, change), taker, now)
+  spec jobs = jobs_of(reassigned(desk.stories, change, now), taker, now)
   claim desk.reporters.get(taker) is some(reporter)
     and is_feasible(reporter.shift, jobs, now) == every minute: Minute {
       planner.work_given(jobs_for(desk.stories, stories, now), plan, position, minute)
@@ -193,7 +193,7 @@ proof fn plan_is_a_departure(
     desk.reporters.get(staying.keys()[position]) is some(reporter)
       and is_feasible(
         reporter.shift,
-        jobs_of(reassigned(desk.stories, change), staying.keys()[position], now),
+        jobs_of(reassigned(desk.stories, change, now), staying.keys()[position], now),
         now,
       )
         == every minute: Minute {
