@@ -14,7 +14,13 @@ pub data Reporter { name: Name, shift: Shift }
 
 // What a story is, apart from who has it. If it has a stint, `work` is what was left when that
 // began, so ask `Story.work_left`.
-pub data Brief { title: Name, deadline: Minute, work: Work, notes: Text = "" }
+pub data Brief {
+  title: Name,
+  deadline: Minute,
+  work: Work,
+  notes: Text = "",
+  ran_out: Bool = false,
+} where not ran_out or work == 1
 
 pub data Story {
   brief: Brief,

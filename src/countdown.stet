@@ -12,6 +12,10 @@ fn Story.minutes_worked(self, now: Minute) -> Size {
 // The board can't know that a story is finished, so this stops at one minute.
 pub fn Story.work_left(self, now: Minute) -> Work { max(@brief.work - @minutes_worked(now), 1) }
 
+pub fn Story.has_run_out(self, now: Minute) -> Bool {
+  @brief.ran_out or @minutes_worked(now) >= @brief.work
+}
+
 pub fn Story.job(self, now: Minute) -> Job {
   Job { deadline: @brief.deadline, work: @work_left(now) }
 }
@@ -19,7 +23,7 @@ pub fn Story.job(self, now: Minute) -> Job {
 pub fn Story.is_running(self, now: Minute) -> Bool { @stint is some(stint) and now < stint.end }
 
 fn Story.pause(edit self, now: Minute) {
-  @brief.work = @work_left(now)
+  (@brief.work, @brief.ran_out) = (@work_left(now), @has_run_out(now))
   @stint = none
 }
 
@@ -29,9 +33,13 @@ fn Story.hand_to(edit self, reporter: Id<Reporter>?, now: Minute) {
   @reporter = reporter
 }
 
-// A paused story keeps what's left.
+// A paused story keeps what's left, and its mark if its hours have run out.
 pub spec fn Story.paused(self, now: Minute) -> Story {
-  Story { ..self, brief: Brief { ..@brief, work: @work_left(now) }, stint: none }
+  Story {
+    ..self,
+    brief: Brief { ..@brief, work: @work_left(now), ran_out: @has_run_out(now) },
+    stint: none,
+  }
 }
 
 // A story pauses when it changes hands, and not otherwise.
@@ -70,7 +78,7 @@ pub spec fn is_given_hours(
 ) -> Bool {
   before.stories.get(id) is some(was) and changes_only_story(before, after, id, Story {
     ..was,
-    brief: Brief { ..was.brief, work },
+    brief: Brief { ..was.brief, work, ran_out: false },
     stint: if was.is_running(now) { before.rest_of_shift(was.reporter, now) } else { none },
   })
 }
@@ -114,6 +122,7 @@ pub fn Board.set_work(edit self, story: Id<Story>, work: Work, now: Minute) {
   edit changed = @stories.at(story)
   was_running = changed.is_running(now)
   changed.pause(now)
+  changed.brief.ran_out = false
   changed.brief.work = work
   if was_running and changed.reporter is some(reporter) {
     // A clock that was set back may show a time before the shift.

@@ -111,3 +111,19 @@ test "once a shift has ended, neither a longer one nor new hours restart its sto
   set_anns_shift(edit desk, at(9), at(17), at(10, 30))
   expect left(desk, "Council budget", at(11)) == (60, false)
 }
+
+test "hours that run out stay at one minute, through a pause, a handover and a restart" {
+  var desk = working()
+  budget = sample.story(desk, "Council budget")
+  expect not desk.stories.at(budget).has_run_out(at(11, 29))
+  expect desk.stories.at(budget).has_run_out(at(11, 30))
+  expect left(desk, "Council budget", each(at(11, 29), at(11, 30), at(16))) == (1, true)
+
+  desk.pause(budget, at(11, 30))
+  give_budget_to(edit desk, "cy", at(11, 31))
+  desk.start(budget, at(11, 32))
+  expect desk.stories.at(budget).has_run_out(at(11, 32))
+
+  desk.set_work(budget, 1, at(11, 32))
+  expect not desk.stories.at(budget).has_run_out(at(11, 32))
+}

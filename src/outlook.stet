@@ -5,13 +5,15 @@ import ./capacity { Job, Minute, Workload, is_feasible, spare }
 
 pub type Status =
   | on_time
+  // It would be on time, but its hours have run out.
+  | check_in
   // Its reporter lacks this many minutes.
   | short(Int)
   // It has no reporter, but somebody has time for it.
   | open
   | no_taker
 
-pub fn Status.is_flagged(self) -> Bool { self is :short(_) | :no_taker }
+pub fn Status.is_flagged(self) -> Bool { self is :check_in | :short(_) | :no_taker }
 
 pub data Row { story: Id<Story>, status: Status }
 
@@ -56,9 +58,11 @@ spec fn is_true_of(status: Status, story: Story, desk: Board, now: Minute) -> Bo
     now,
     story.brief.deadline,
   )
-  status.is_flagged() == (missing > 0)
+  status.is_flagged() == (missing > 0 or story.has_run_out(now))
     and if missing > 0 {
       status is :short(minutes) and minutes == missing
+    } else if story.has_run_out(now) {
+      status is :check_in
     } else {
       status is :on_time
     }
@@ -83,5 +87,5 @@ pub spec fn can_be_taken(
 fn status_of(story: Story, workloads: Map<Id<Reporter>, Workload>, now: Minute) -> Status {
   reporter = story.reporter else return unassigned_status(story.job(now), workloads)
   left = workloads[reporter].spare_at(story.brief.deadline)
-  if left < 0 { :short(-left) } else { :on_time }
+  if left < 0 { :short(-left) } else if story.has_run_out(now) { :check_in } else { :on_time }
 }

@@ -18,3 +18,11 @@ test "a story with no reporter is flagged from the minute that nobody can take i
   expect statuses(desk, at(10))[0] == :open
   expect statuses(desk, at(10, 1))[0] == :no_taker
 }
+
+test "a story whose hours have run out asks for a check-in, unless it's short" {
+  var desk = sample.desk()
+  desk.start(sample.story(desk, "School strike"), at(10))
+  expect statuses(desk, at(10, 59))[1] == :on_time
+  expect statuses(desk, at(11))[1] == :check_in and Status.check_in.is_flagged()
+  expect statuses(desk, at(12))[1] == :short(1)
+}

@@ -15,6 +15,8 @@ data SavedStory {
   editor: Name,
   reporter: Name? = none,
   notes: Text = "",
+  // This is optional so that it's left out unless it's true.
+  ran_out: Bool? = none,
 }
 
 SavedBoard is Json { is_saved = true }
@@ -36,6 +38,7 @@ pub fn encode(desk: Board) -> Text {
     editor: desk.editors.at(story.editor).name,
     reporter: story.reporter.map(id => desk.reporters.at(id).name),
     notes: story.brief.notes,
+    ran_out: if story.brief.ran_out { true } else { none },
   })
 
   json.pretty(json.encode(SavedBoard { editors, reporters, stories })) + "\n"
@@ -76,6 +79,8 @@ fn add_story(edit desk: Board, saved: SavedStory) {
     deadline: read_minute(saved.deadline),
     work: saved.minutes,
     notes: saved.notes,
+    // Someone who edits the minutes by hand has given it new hours.
+    ran_out: saved.ran_out == true and saved.minutes == 1,
   }
 
   story = desk.add_story(brief, editor)

@@ -45,3 +45,14 @@ test "a file that breaks a rule is refused, with the reason" {
   expect problem_after(`"minutes": 60`, `"minutes": 0`).contains("minutes")
   expect problem_after(`"notes"`, `"remarks"`).contains("isn't known to this version")
 }
+
+fn fire_after(before: Str, after: Str) -> Brief {
+  decode(encode(sample.desk()).replace(before, after).bytes).stories.values[0].brief
+}
+
+test "a story has run out only while it's saved with one minute" {
+  expect fire_after(`"minutes": 60`, `"minutes": 1, "ran_out": true`).ran_out
+  expect not fire_after(`"minutes": 60`, `"minutes": 1, "ran_out": false`).ran_out
+  expect not fire_after(`"minutes": 60`, `"minutes": 1`).ran_out
+  expect not fire_after(`"minutes": 60`, `"minutes": 30, "ran_out": true`).ran_out
+}

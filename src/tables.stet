@@ -2,6 +2,8 @@
 import extra/term_ui as ui
 import extra/tui { Style }
 import ./app { App }
+import ./board { Story }
+import ./capacity { Minute }
 import ./outlook { Status }
 import ./times { show_minutes }
 
@@ -42,7 +44,7 @@ pub fn stories(edit state: App) {
       match column {
         0 => ui.label(story.brief.title)
         1 => ui.label(state.clock.show(story.brief.deadline), align: :right)
-        2 => ui.label(show_minutes(story.work_left(state.clock.now)), align: :right)
+        2 => ui.label(hours(story, state.clock.now), align: :right)
         3 => ui.label(
           if state.reporter_of(row.story) is some(id) {
             state.desk.reporters.at(id).name
@@ -57,10 +59,15 @@ pub fn stories(edit state: App) {
   )
 }
 
+fn hours(story: Story, now: Minute) -> Text {
+  "{show_minutes(story.work_left(now))}{if story.has_run_out(now) { "?" } else { "" }}"
+}
+
 // A flag begins with a mark, so that it shows without color too.
 fn status_label(status: Status) {
   match status {
     :on_time => ui.label("on time", style: Style { color: :green })
+    :check_in => ui.label("! check in", style: alarm)
     :short(minutes) => ui.label("! {show_minutes(minutes)} short", style: alarm)
     :open => ui.label("open", style: Style { color: :yellow })
     :no_taker => ui.label("! no one can", style: alarm)
