@@ -1,7 +1,8 @@
 // The board as JSON. People go by name there, so that the file can be read and edited by hand.
+import idmap { Id }
 import json { Json }
 import unicode
-import ./board { Board, Brief, Editor, Name, Reporter }
+import ./board { Board, Brief, Editor, Name, Reporter, Story }
 import ./capacity { Minute, Shift, Work }
 import ./times { minute_of, moment_of }
 
@@ -15,6 +16,8 @@ data SavedStory {
   editor: Name,
   reporter: Name? = none,
   notes: Text = "",
+  // When a running story had `minutes` left.
+  running_since: Moment? = none,
   // This is optional so that it's left out unless it's true.
   ran_out: Bool? = none,
 }
@@ -38,6 +41,7 @@ pub fn encode(desk: Board) -> Text {
     editor: desk.editors.at(story.editor).name,
     reporter: story.reporter.map(id => desk.reporters.at(id).name),
     notes: story.brief.notes,
+    running_since: story.stint.map(stint => moment_of(stint.start)),
     ran_out: if story.brief.ran_out { true } else { none },
   })
 
@@ -55,7 +59,14 @@ pub fn decode(bytes: [u8]) -> Board {
   }
 
   for reporter in saved.reporters { add_reporter(edit desk, reporter) }
-  for story in saved.stories { add_story(edit desk, story) }
+  var at_work = Set<Id<Reporter>>()
+  for story in saved.stories {
+    id = add_story(edit desk, story)
+    if story.running_since is some(since) {
+      resume(edit desk, id, read_minute(since), edit at_work)
+    }
+  }
+
   desk
 }
 
@@ -70,7 +81,7 @@ fn add_reporter(edit desk: Board, saved: SavedReporter) {
   }
 }
 
-fn add_story(edit desk: Board, saved: SavedStory) {
+fn add_story(edit desk: Board, saved: SavedStory) -> Id<Story> {
   editor = desk.editors.find(unicode.name_key(saved.editor))
     else fail Damaged { reason: "{saved.title} names {saved.editor}, who isn't an editor" }
 
@@ -84,11 +95,29 @@ fn add_story(edit desk: Board, saved: SavedStory) {
   }
 
   story = desk.add_story(brief, editor)
-  name = saved.reporter else return
+  name = saved.reporter else return story
   reporter = desk.reporters.find(unicode.name_key(name))
     else fail Damaged { reason: "{saved.title} names {name}, who isn't a reporter" }
 
   desk.restore_reporter(story, reporter)
+  story
+}
+
+fn resume(edit desk: Board, id: Id<Story>, since: Minute, edit at_work: Set<Id<Reporter>>) {
+  story = desk.stories.at(id)
+  holder = story.reporter
+    else fail Damaged { reason: "{story.brief.title} is running, but has no reporter" }
+
+  reporter = desk.reporters.at(holder)
+  if at_work.has(holder) {
+    fail Damaged { reason: "{reporter.name} has two stories running" }
+  }
+
+  at_work.add(holder)
+
+  // A file that was edited by hand may give a time outside the shift, where no minutes count.
+  start = max(since, reporter.shift.start)
+  if reporter.shift.includes(start) { desk.start(id, start) }
 }
 
 fn read_minute(moment: Moment) -> Minute {

@@ -56,3 +56,35 @@ test "a story has run out only while it's saved with one minute" {
   expect not fire_after(`"minutes": 60`, `"minutes": 1`).ran_out
   expect not fire_after(`"minutes": 60`, `"minutes": 30, "ran_out": true`).ran_out
 }
+
+test "a board with nothing running is saved as earlier versions saved it" {
+  expect not encode(sample.desk()).contains("running_since")
+  expect not encode(sample.desk()).contains("ran_out")
+}
+
+test "running stories read back" {
+  var desk = sample.desk()
+  desk.start(sample.story(desk, "Harbor fire"), at(9))
+  desk.start(sample.story(desk, "Council budget"), at(10, 30))
+  desk.start(sample.story(desk, "School strike"), at(12, 59))
+  expect decode(encode(desk).bytes).stories.values == desk.stories.values
+}
+
+fn running_since(time: Str) -> Text { "\"running_since\": \"2027-01-07T{time}:00Z\"" }
+
+test "a running story with no reporter is refused, and so are two for one reporter" {
+  running = running_since(each("08:00", "10:00", "18:00"))
+  expect problem_after(`"reporter": "Bo"`, running)
+    == "School strike is running, but has no reporter"
+  expect problem_after(`"reporter": "Ann"`, "\"reporter\": \"ann\", {running}")
+    == "Ann has two stories running"
+}
+
+test "minutes outside the shift don't count, whenever a file says that a story was started" {
+  (since, now, expected) =
+    each(("07:00", at(9, 10), (50, true)), ("13:00", at(13, 10), (60, false)))
+  file = encode(sample.desk())
+    .replace(`"reporter": "Bo"`, "\"reporter\": \"Bo\", {running_since(since)}")
+  strike = decode(file.bytes).stories.values[3]
+  expect (strike.work_left(now), strike.is_running(now)) == expected
+}
