@@ -3,6 +3,7 @@ import idmap { Id }
 import ./board {
   Board, Brief, Editor, Name, Reassignment, Reporter, Story, changes_only_editor,
   changes_only_reporter, changes_only_story, is_given_hours, is_given_shift, is_reassigned,
+  is_started,
 }
 import ./capacity { Minute, Shift, Work }
 import ./proposal { Proposal }
@@ -16,6 +17,7 @@ pub type Action =
   | set_deadline(Id<Story>, Minute)
   | set_work(Id<Story>, Work)
   | set_notes(Id<Story>, Text)
+  | start_or_pause(Id<Story>)
   // While a reporter is leaving, these two change the proposal and not the board.
   | assign(Id<Story>, Id<Reporter>)
   | unassign(Id<Story>)
@@ -71,6 +73,12 @@ pub spec fn Action.is_carried_out(
         ..was,
         brief: Brief { ..was.brief, notes },
       })
+    :start_or_pause(id) => before.stories.get(id) is some(was)
+      and if was.is_running(now) {
+        changes_only_story(before, after, id, was.paused(now))
+      } else {
+        is_started(before, after, id, now)
+      }
     :bump(id, minutes) => before.stories.get(id) is some(was)
       and Minute.of(was.brief.deadline + minutes) is some(deadline)
       and changes_only_story(before, after, id, Story {
@@ -128,6 +136,10 @@ pub spec fn Action.breaks_a_rule(self, desk: Board, proposed: Reassignment?, now
     :accept_proposal => proposed is some(change) and not desk.is_in_time(change, now)
     :bump(id, minutes) =>
       desk.stories.get(id) is some(story) and Minute.of(story.brief.deadline + minutes) is none
+    :start_or_pause(id) => proposed is not none
+      or not (desk.stories.get(id)?.reporter is some(reporter)
+        and desk.reporters.get(reporter)?.shift is some(shift)
+        and shift.start <= now < shift.end)
     :remove_editor(editor) => any id: Id<Story> { desk.stories.get(id)?.editor == editor }
     :add_editor(editor) => desk.has_editor_like(editor.name)
     :add_reporter(reporter) => desk.has_reporter_like(reporter.name)

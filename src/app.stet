@@ -19,6 +19,7 @@ pub type App {
   // What the three tables list. `refresh` works these out after each change, and not for each key.
   pub readonly outlook: Outlook,
   pub readonly reporters: List<Id<Reporter>> = [],
+  pub readonly at_work: Set<Id<Reporter>> = Set(),
   pub readonly editors: List<EditorRow> = [],
   pub story_row: Size = 0,
   pub reporter_row: Size = 0,
@@ -34,8 +35,8 @@ pub type App {
   pub copies: List<Text> = [],
   pub copies_drawn_at: Duration = 0s,
 }
-  // The flags are never out of date. `perform` refreshes them after these two helpers.
-  claim every method except [apply, set_reporter] {
+  // The flags are never out of date. `perform` refreshes them after these helpers.
+  claim every method except [apply, set_reporter, start_or_pause] {
     if identical(old @outlook, outlook_for(old @desk, old @proposal, old @clock.now)) {
       identical(@outlook, outlook_for(@desk, @proposal, @clock.now))
     }
@@ -76,6 +77,7 @@ fn App.refresh(edit self) {
   @outlook = outlook_for(@desk, @proposal, @clock.now)
   @reporters =
     @outlook.workloads.keys().sorted_by(id => unicode.name_key(@desk.reporters.at(id).name))
+  @at_work = @desk.at_work(@clock.now)
   @editors = @desk.editors.by_id.ids()
     .sorted_by(id => unicode.name_key(@desk.editors.at(id).name))
     .map(editor => EditorRow { editor, story_count: @desk.stories_edited_by(editor).size })
@@ -107,6 +109,8 @@ pub fn App.begin_story(edit self) {
 }
 
 data OffTheCalendar {}
+
+type CantWork = departure_open | no_reporter | off_shift(Id<Reporter>)
 
 // If the action is refused, the notice says why, and its dialog stays open for another try.
 pub fn App.perform(edit self, action: Action) {
@@ -148,6 +152,11 @@ pub fn App.perform(edit self, action: Action) {
         "Refused: that editor still has {use.story_count.with_noun("story", "stories")}."
       board.NameTaken(_) => "Refused: someone already has that name."
       OffTheCalendar(_) => "Refused: the deadline can't move that far."
+      CantWork(reason) => match reason {
+        :departure_open => "Refused: finish the departure first."
+        :no_reporter => "Refused: the story has no reporter."
+        :off_shift(reporter) => "Refused: {@desk.reporters.at(reporter).name} isn't on shift."
+      }
     }
 
     return
@@ -192,6 +201,7 @@ fn App.apply(edit self, action: Action) {
     :set_deadline(story, deadline) => @desk.set_brief(story, Brief { ..@brief(story), deadline })
     :set_work(story, work) => @desk.set_work(story, work, @clock.now)
     :set_notes(story, notes) => @desk.set_brief(story, Brief { ..@brief(story), notes })
+    :start_or_pause(story) => @start_or_pause(story)
     :assign(story, taker) => @set_reporter(story, taker)
     :unassign(story) => @set_reporter(story, none)
     :set_editor(story, editor) => @desk.set_editor(story, editor)
@@ -228,4 +238,14 @@ fn App.set_reporter(edit self, story: Id<Story>, reporter: Id<Reporter>?) {
   if edit @proposal is some(proposed) { return proposed.set_taker(story, reporter) }
   taker = reporter else return @desk.unassign(story, @clock.now)
   @desk.reassign(Reassignment { takers: Map.of_pairs([(story, taker)]) }, @clock.now)
+}
+
+fn App.start_or_pause(edit self, story: Id<Story>) {
+  now = @clock.now
+  if @proposal is not none { fail CantWork.departure_open }
+  reporter = @desk.stories.at(story).reporter else fail CantWork.no_reporter
+  if not @desk.reporters.at(reporter).shift.includes(now) { fail CantWork.off_shift(reporter) }
+
+  if @desk.stories.at(story).is_running(now) { return @desk.pause(story, now) }
+  @desk.start(story, now)
 }

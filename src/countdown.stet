@@ -53,9 +53,35 @@ fn Board.story_in_hand(self, reporter: Id<Reporter>) -> Id<Story>? {
     .first_where(id => @stories.at(id).reporter == reporter and @stories.at(id).stint is not none)
 }
 
+// Returns the reporters who have a story running.
+pub fn Board.at_work(self, now: Minute) -> Set<Id<Reporter>> {
+  Set.of(@stories.values.filter_map(story => if story.is_running(now) {
+    story.reporter
+  } else {
+    none
+  }))
+}
+
+// The story counts from this minute, its reporter's others are paused, and that's all.
+pub spec fn is_started(before: Board, after: Board, started: Id<Story>, now: Minute) -> Bool {
+  before.stories.get(started)?.reporter is some(reporter)
+    and identical(after.reporters, before.reporters)
+    and identical(after.editors, before.editors)
+    and every id: Id<Story> {
+      after.stories.get(id) == before.stories.get(id).map(story => if id == started {
+        Story { ..story.paused(now), stint: before.rest_of_shift(reporter, now) }
+      } else if story.reporter == reporter {
+        story.paused(now)
+      } else {
+        story
+      })
+    }
+}
+
 // A reporter works on one story at a time, so this pauses any other.
 pub fn Board.start(edit self, story: Id<Story>, now: Minute) {
   require @stories.get(story)?.reporter is some(id) and @reporters.at(id).shift.includes(now)
+  claim is_started(old self, self, story, now)
 
   reporter = @stories.at(story).reporter else panic("a story that's started has a reporter")
   if @story_in_hand(reporter) is some(other) { @pause(other, now) }
@@ -64,6 +90,7 @@ pub fn Board.start(edit self, story: Id<Story>, now: Minute) {
 
 pub fn Board.pause(edit self, story: Id<Story>, now: Minute) {
   require @stories.has(story)
+  claim changes_only_story(old self, self, story, (old @stories).at(story).paused(now))
 
   @stories.at(story).pause(now)
 }

@@ -16,9 +16,17 @@ pub fn show(state: App) {
   }
 
   key_row(table_keys(state))
+
+  // The first row has no room for this key.
+  work = if ui.has_focus("stories") and state.selected_story() is not none {
+    "w work, "
+  } else {
+    ""
+  }
+
   key_row(
     if state.proposal is none {
-      "n new story, R/E new reporter/editor, l reporter leaves, / find, q quit"
+      "{work}n new story, R/E new reporter/editor, l reporter leaves, / find, q quit"
     } else {
       "y accept, p propose again, Esc cancel, R/E new reporter/editor, / find, q quit"
     }

@@ -60,7 +60,12 @@ pub fn stories(edit state: App) {
 }
 
 fn hours(story: Story, now: Minute) -> Text {
-  "{show_minutes(story.work_left(now))}{if story.has_run_out(now) { "?" } else { "" }}"
+  doubt = if story.has_run_out(now) { "?" } else { "" }
+  "{running_mark(story.is_running(now))}{show_minutes(story.work_left(now))}{doubt}"
+}
+
+fn running_mark(is_running: Bool) -> Str {
+  if is_running { "*" } else { "" }
 }
 
 // A flag begins with a mark, so that it shows without color too.
@@ -87,7 +92,7 @@ pub fn reporters(edit state: App) {
       match column {
         0 => ui.label(state.desk.reporters.at(id).name)
         1 => ui.label(state.clock.show_shift(load.shift))
-        2 => ui.label("{load.jobs.size}", align: :right)
+        2 => ui.label("{running_mark(state.at_work.has(id))}{load.jobs.size}", align: :right)
         _ if load.shortfall() > 0 =>
           ui.label("! -{show_minutes(load.shortfall())}", style: alarm, align: :right)
         _ if load.shift.end <= load.now => ui.label("off", style: muted, align: :right)

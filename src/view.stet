@@ -121,6 +121,7 @@ fn notes_line(notes: Str) {
 
 fn story_keys(edit state: App, story: Id<Story>) {
   brief = state.desk.stories.at(story).brief
+  if ui.is_pressed(:char('w')) { state.perform(:start_or_pause(story)) }
   if ui.is_pressed(:char('a')) { state.dialog = :picker(picker.of_takers(state, story)) }
 
   if ui.is_pressed(:char('u')) { state.perform(:unassign(story)) }

@@ -1,0 +1,131 @@
+// Starts and pauses stories from the keyboard, and watches the screen as the clock moves.
+import ./board { Board }
+import ./driver { Driver, escape, shows }
+import ./sample { at }
+import ./saved
+
+// Ann and Bo work from 9:00 to 17:00. It's 10:00, and Budget is selected.
+fn newsroom() -> Driver {
+  var desk = Driver(Board.new())
+  _ = desk.press("EEdna\rRAnn\r9-17\rRBo\r9-17\r")
+  _ = desk.press("nProfile\r16:00\r3\r\raann\rnBudget\r12:00\r2\r\raann\r")
+  desk
+}
+
+fn Driver.press_at(edit self, hour: Int, minute: Int, keys: Str = "") -> Text {
+  @now = at(hour, minute)
+  @press(keys)
+}
+
+// Quits, and opens what was saved in the same minute.
+fn Driver.restart(edit self) {
+  now = @now
+  self = Driver(saved.decode(saved.encode(@state.desk).bytes))
+  @now = now
+}
+
+test "w starts a story, whose hours fall until w pauses it" {
+  var desk = newsroom()
+  expect shows(desk.press("w"), "Budget 12:00 *2h Ann") and desk.state.notice == ""
+
+  working = desk.press_at(10, 30)
+  expect shows(working, "Budget 12:00 *1h30m Ann Edna on time")
+  expect shows(working, "Profile 16:00 3h Ann Edna on time")
+  expect shows(working, "Ann 09:00-17:00 *2 2h") and shows(working, "Bo 09:00-17:00 0 6h30m")
+
+  _ = desk.press("w")
+  paused = desk.press_at(10, 50)
+  expect shows(paused, "Budget 12:00 1h30m Ann Edna ! 20m short")
+  expect shows(paused, "Ann 09:00-17:00 2 ")
+}
+
+test "hours that run out ask for a check-in, until h gives new ones" {
+  var desk = newsroom()
+  _ = desk.press("d13:00\rw")
+  expect shows(desk.press_at(11, 59), "Budget 13:00 *1m Ann Edna on time")
+  for minute in [0, 20] {
+    screen = desk.press_at(12, minute)
+    expect shows(screen, "Budget 13:00 *1m? Ann Edna ! check in") and shows(screen, "1 flagged")
+    expect shows(screen, "Profile 16:00 3h Ann Edna on time")
+  }
+
+  expect shows(desk.press("h30m\r"), "Budget 13:00 *30m Ann Edna on time")
+  expect shows(desk.press_at(12, 30), "Budget 13:00 *20m Ann")
+}
+
+test "a story that has run out stays so when it's unassigned, saved and handed over" {
+  var desk = newsroom()
+  _ = desk.press("d13:00\rw")
+  expect shows(desk.press_at(12, 10, "u"), "Budget 13:00 1m? - Edna open")
+  expect shows(desk.press("w"), "Refused: the story has no reporter.")
+
+  desk.restart()
+  expect shows(desk.press("abo\r"), "Budget 13:00 1m? Bo Edna ! check in")
+  expect shows(desk.press_at(13, 0), "Budget 13:00 1m? Bo Edna ! 1m short")
+}
+
+test "a proposal judges a story that has run out by its one minute" {
+  var desk = newsroom()
+  _ = desk.press("d13:00\rw")
+  screen = desk.press_at(12, 10, "lann\r")
+  expect shows(screen, "Budget 13:00 *1m? Bo Edna on time") and not shows(screen, "flagged")
+}
+
+test "an assignment goes by what's left, and pauses the story only if it's accepted" {
+  var desk = newsroom()
+  _ = desk.press("nCourts\r12:00\r30m\r\rabo\r/budget\rw")
+  expect shows(desk.press_at(10, 30, "abo\r"), "Refused: Bo would be 30m short.")
+  expect shows(desk.press(escape), "Budget 12:00 *1h30m Ann")
+
+  _ = desk.press("/courts\rxy/budget\r")
+  expect shows(desk.press_at(10, 40, "abo\r"), "Budget 12:00 1h20m Bo Edna on time")
+  expect shows(desk.press_at(10, 45), "Budget 12:00 1h20m Bo Edna ! 5m short")
+}
+
+test "a leaver's story runs until the proposal is accepted, and the taker's runs on" {
+  var desk = newsroom()
+  _ = desk.press("wnCourts\r17:00\r1\r\rabo\rw")
+  proposed = desk.press_at(10, 30, "lann\r")
+  expect shows(proposed, "Budget 12:00 *1h30m Bo") and shows(proposed, "Profile 16:00 3h Bo")
+  expect shows(proposed, "Bo 09:00-17:00 *3")
+  expect shows(desk.press("w"), "Refused: finish the departure first.")
+  expect shows(desk.press(escape), "Budget 12:00 *1h30m Ann")
+
+  _ = desk.press("lann\r")
+  accepted = desk.press_at(10, 35, "y")
+  expect shows(accepted, "Budget 12:00 1h25m Bo Edna on time")
+  expect shows(accepted, "Profile 16:00 3h Bo Edna on time")
+  expect shows(accepted, "Courts 17:00 *25m Bo Edna on time")
+}
+
+test "a story pauses with its reporter's shift, and a new shift doesn't recount the past" {
+  var desk = newsroom()
+  _ = desk.press("\ts9:00-10:30\r\t\tw")
+  for (hour, minute) in [(10, 30), (11, 0)] {
+    expect shows(desk.press_at(hour, minute), "Budget 12:00 1h30m Ann")
+    expect shows(desk.press("w"), "Refused: Ann isn't on shift.")
+  }
+
+  expect shows(desk.press("\ts9:00-17:00\r\t\t"), "Budget 12:00 1h30m Ann Edna ! 30m short")
+  _ = desk.press("w")
+  expect shows(desk.press_at(11, 10, "\ts13:00-17:00\r"), "Budget 12:00 1h20m Ann")
+  expect shows(desk.press_at(13, 30), "Budget 12:00 1h20m Ann")
+}
+
+test "a shift includes its start, and a departure is the first reason to refuse w" {
+  var desk = newsroom()
+  expect shows(desk.press("\ts10:01-17:00\r\t\tw"), "Refused: Ann isn't on shift.")
+  expect shows(desk.press("lann\rw"), "Refused: finish the departure first.")
+  _ = desk.press(escape)
+  expect shows(desk.press_at(10, 1, "w"), "Budget 12:00 *2h Ann")
+}
+
+test "the help lists w, and long names don't squeeze a running story's hours" {
+  var desk = newsroom()
+  expect shows(desk.press(""), "w work n new story R/E new reporter/editor l reporter leaves")
+  expect shows(desk.press(""), "/ find q quit") and not shows(desk.press("\t"), "w work")
+
+  long = " with a very long name"
+  _ = desk.press("\t\tRCy{long}\r9-23\rEEli{long}\reeli\rt{long}\rd2027-03-10 12:00\racy\r")
+  expect shows(desk.press("h10:30\rw"), "10 Mar 12:00 *10h30m Cy with")
+}
