@@ -25,7 +25,7 @@ pub type App {
   pub reporter_row: Size = 0,
   pub editor_row: Size = 0,
   pub dialog: Dialog? = none,
-  // Why the last key did nothing.
+  // Why the last key did nothing, or a warning about what it did.
   pub notice: Text = "",
   // Goes up whenever the board may have changed.
   pub readonly revision: Int = 0,
@@ -168,6 +168,23 @@ pub fn App.perform(edit self, action: Action) {
   }
 
   @refresh()
+  if action is :start_or_pause(story) and @switch_warning(story) is some(warning) {
+    @notice = warning
+  }
+}
+
+// Says when a reporter has to leave the story that they've started for one that's due earlier.
+fn App.switch_warning(self, started: Id<Story>) -> Text? {
+  story = @desk.stories.at(started)
+  if not story.is_running(@clock.now) { return none }
+
+  reporter = story.reporter else panic("a running story has a reporter")
+  minute = try @outlook.workloads[reporter].switch_by(story.job(@clock.now))
+  first = @outlook.rows.first_where(row => @desk.stories.at(row.story).reporter == reporter)
+    else panic("the table lists every story")
+
+  name = @desk.reporters.at(reporter).name
+  "{name} must switch to {@brief(first.story).title} by {@clock.show(minute)}."
 }
 
 fn App.apply(edit self, action: Action) {

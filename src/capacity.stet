@@ -147,6 +147,29 @@ pub fn Workload.room(self, deadline: Minute) -> Int {
   max(least, 0)
 }
 
+// If finishing this job first would leave an earlier one short, returns the last minute to turn to
+// those. That's now if one is short already.
+pub fn Workload.switch_by(self, started: Job) -> Minute? {
+  require @shift.includes(@now)
+  claim (result is none) == @earlier_jobs_fit(started, @now + started.work)
+  claim if result is some(last) {
+    last >= @now
+      and (last == @now or @earlier_jobs_fit(started, last))
+      and not @earlier_jobs_fit(started, last + 1)
+  }
+
+  earlier = @jobs.filter(job => job.deadline < started.deadline)
+  least = try earlier.map(job => @spare_at(job.deadline)).min()
+  if started.work <= least { none } else { @now + max(least, 0) }
+}
+
+// The jobs that are due before this one are all on time if they're untouched until this minute.
+spec fn Workload.earlier_jobs_fit(self, started: Job, minute: Int) -> Bool {
+  every job in @jobs {
+    job.deadline >= started.deadline or spare(@shift, @jobs, minute, job.deadline) >= 0
+  }
+}
+
 pub spec fn Workload.spare_by(self, minute: Int) -> Int { spare(@shift, @jobs, @now, minute) }
 
 // This much more work can be done by the deadline with nothing late, and no more than this.

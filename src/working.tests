@@ -129,3 +129,34 @@ test "the help lists w, and long names don't squeeze a running story's hours" {
   _ = desk.press("\t\tRCy{long}\r9-23\rEEli{long}\reeli\rt{long}\rd2027-03-10 12:00\racy\r")
   expect shows(desk.press("h10:30\rw"), "10 Mar 12:00 *10h30m Cy with")
 }
+
+test "starting a story out of order says when to switch, until the next key" {
+  var desk = newsroom()
+  _ = desk.press("wbb")
+  started = desk.press_at(10, 20, "/profile\rw")
+  expect shows(started, "Budget 12:30 1h40m Ann")
+  expect shows(started, "Ann must switch to Budget by 10:50.")
+
+  last = desk.press_at(10, 50)
+  expect shows(last, "Budget 12:30 1h40m Ann Edna on time") and shows(last, "must switch")
+  expect shows(last, "Profile 16:00 *2h30m Ann Edna on time")
+  expect shows(desk.press_at(10, 51), "Budget 12:30 1h40m Ann Edna ! 1m short")
+
+  switched = desk.press("/budget\rw")
+  expect shows(switched, "Profile 16:00 2h29m Ann") and not shows(switched, "must switch")
+  expect shows(desk.press("/profile\rw"), "Ann must switch to Budget by 10:51.")
+  expect not shows(desk.press("w"), "must switch")
+}
+
+test "the warning names the reporter's first story, even if a later one sets the time" {
+  var desk = newsroom()
+  _ = desk.press("d12:30\rnCourts\r10:30\r5m\r\rabo\rnBrief\r11:00\r10m\r\raann\r")
+  expect shows(desk.press("/profile\rw"), "Ann must switch to Brief by 10:20.")
+}
+
+test "there's no warning if the story can be finished first, or the other isn't due earlier" {
+  var desk = newsroom()
+  _ = desk.press("bb/profile\r")
+  (keys, warns) = each(("h30m\r", false), ("h31m\r", true), ("d12:30\r", false))
+  expect shows(desk.press("{keys}w"), "must switch") == warns
+}
