@@ -69,6 +69,9 @@ pub fn App.set_time(edit self, now: Minute) {
   if now == @clock.now { return }
   @clock.now = now
   @refresh()
+  if @dialog is some(:picker(open)) and open.updated(self) is some(updated) {
+    @dialog = :picker(updated)
+  }
 }
 
 // The selection stays on its story, even if that moves in the table.

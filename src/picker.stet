@@ -3,7 +3,7 @@ import idmap { Id }
 import extra/fuzzy
 import ./action { Action }
 import ./app { App }
-import ./board { Editor, Story }
+import ./board { Editor, Reporter, Story }
 import ./times { show_minutes }
 
 pub data Choice { name: Text, detail: Text, is_unlikely: Bool = false, action: Action }
@@ -13,7 +13,11 @@ pub type Picker {
   pub query: Text = "",
   pub row: Size = 0,
   choices: List<Choice>,
+  offer: Offer? = none,
 }
+
+// A story, and the reporters who are listed for it.
+data Offer { story: Id<Story>, takers: List<Id<Reporter>> }
 
 // Returns the positions of the choices that match what has been typed, with the best first.
 pub fn Picker.matches(self) -> List<Size> {
@@ -37,20 +41,35 @@ pub fn of_stories(state: App) -> Picker {
 
 // Lists everyone but the story's own reporter, beginning with whoever has the most time for it.
 pub fn of_takers(state: App, story: Id<Story>) -> Picker {
-  brief = state.desk.stories.at(story).brief
-  work = state.desk.stories.at(story).work_left(state.clock.now)
+  deadline = state.desk.stories.at(story).brief.deadline
   rooms = state.reporters
     .filter(id => id != state.reporter_of(story))
-    .map(id => (id, state.outlook.workloads[id].room(brief.deadline)))
+    .map(id => (id, state.outlook.workloads[id].room(deadline)))
 
-  choices = rooms.sorted_by(((_, room)) => -room).map(((id, room)) => Choice {
-    name: state.desk.reporters.at(id).name,
-    detail: "{if room < work { "only " } else { "" }}{show_minutes(room)} free",
-    is_unlikely: room < work,
-    action: :assign(story, id),
+  list_takers(state, story, rooms.sorted_by(((_, room)) => -room).map(((id, _)) => id))
+}
+
+fn list_takers(state: App, story: Id<Story>, takers: [Id<Reporter>]) -> Picker {
+  job = state.desk.stories.at(story).job(state.clock.now)
+  choices = takers.map(id => {
+    room = state.outlook.workloads[id].room(job.deadline)
+    Choice {
+      name: state.desk.reporters.at(id).name,
+      detail: "{if room < job.work { "only " } else { "" }}{show_minutes(room)} free",
+      is_unlikely: room < job.work,
+      action: :assign(story, id),
+    }
   })
 
-  Picker { title: "Who takes {brief.title} ({show_minutes(work)})?", choices }
+  title = "Who takes {state.desk.stories.at(story).brief.title} ({show_minutes(job.work)})?"
+  Picker { title, choices, offer: Offer { story, takers } }
+}
+
+// Returns a picker of takers with the hours of a new minute, or none for any other. The order is
+// kept, so that Enter picks the person who was selected.
+pub fn Picker.updated(self, state: App) -> Picker? {
+  offer = try @offer
+  Picker { ..list_takers(state, offer.story, offer.takers), query: @query, row: @row }
 }
 
 pub fn of_leavers(state: App) -> Picker {

@@ -1,6 +1,6 @@
 // Starts and pauses stories from the keyboard, and watches the screen as the clock moves.
 import ./board { Board }
-import ./driver { Driver, escape, shows }
+import ./driver { Driver, down, escape, shows }
 import ./sample { at }
 import ./saved
 
@@ -159,4 +159,15 @@ test "there's no warning if the story can be finished first, or the other isn't 
   _ = desk.press("bb/profile\r")
   (keys, warns) = each(("h30m\r", false), ("h31m\r", true), ("d12:30\r", false))
   expect shows(desk.press("{keys}w"), "must switch") == warns
+}
+
+test "an open picker's hours follow the clock, and it keeps what was typed and selected" {
+  var desk = newsroom()
+  opened = desk.press_at(10, 10, "RBob\r11:00-17:00\rRAl\r9-17\rwab{down}")
+  expect shows(opened, "Who takes Budget (2h)?") and shows(opened, "Bo only 1h50m free")
+
+  later = desk.press_at(11, 20)
+  expect shows(later, "Who takes Budget (50m)?") and shows(later, "Bo only 40m free")
+  expect not shows(later, "Al only")
+  expect shows(desk.press("\r"), "Refused: Bob would be 10m short.")
 }
