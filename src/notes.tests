@@ -1,6 +1,6 @@
 // These tests run the whole program, and play the user's editor.
 import tasks
-import server/scenarios { HostProcess, main_host, read_file, wait, write_file }
+import server/scenarios { HostProcess, main_host, move_clock, read_file, wait, write_file }
 import ./main
 import ./saved
 import ./scenes { council_vote, output_of, press, screen, start_on }
@@ -108,5 +108,16 @@ test "lost letters are reported too if the board is stopped while the notes are 
     running.signal(:term)
     expect running.wait_for_exit(10s) is not none and saved_notes() == bytes.utf8_lossy()
     expect output_of(running).contains("deskboard: {lost}") == (losses(saved_notes()) > 0)
+  })
+}
+
+test "a story counts down while its notes are open" with scenarios {
+  with_editor(() => {
+    running = start_on(council_vote)
+    press(running, "w", "*1h")
+    open_and_save(running, "new".bytes)
+    move_clock(20m)
+    wait(2s)
+    expect screen(running).contains("*40m") and saved_notes() == "new"
   })
 }

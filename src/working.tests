@@ -1,8 +1,12 @@
 // Starts and pauses stories from the keyboard, and watches the screen as the clock moves.
+import server/scenarios { main_host, move_clock, read_file, start_command, wait, write_file }
 import ./board { Board }
 import ./driver { Driver, down, escape, shows }
+import ./main
 import ./sample { at }
 import ./saved
+import ./scenes { output_of, press, screen, start_on }
+import ./times
 
 // Ann and Bo work from 9:00 to 17:00. It's 10:00, and Budget is selected.
 fn newsroom() -> Driver {
@@ -44,9 +48,9 @@ test "hours that run out ask for a check-in, until h gives new ones" {
   _ = desk.press("d13:00\rw")
   expect shows(desk.press_at(11, 59), "Budget 13:00 *1m Ann Edna on time")
   for minute in [0, 20] {
-    screen = desk.press_at(12, minute)
-    expect shows(screen, "Budget 13:00 *1m? Ann Edna ! check in") and shows(screen, "1 flagged")
-    expect shows(screen, "Profile 16:00 3h Ann Edna on time")
+    shown = desk.press_at(12, minute)
+    expect shows(shown, "Budget 13:00 *1m? Ann Edna ! check in") and shows(shown, "1 flagged")
+    expect shows(shown, "Profile 16:00 3h Ann Edna on time")
   }
 
   expect shows(desk.press("h30m\r"), "Budget 13:00 *30m Ann Edna on time")
@@ -67,8 +71,8 @@ test "a story that has run out stays so when it's unassigned, saved and handed o
 test "a proposal judges a story that has run out by its one minute" {
   var desk = newsroom()
   _ = desk.press("d13:00\rw")
-  screen = desk.press_at(12, 10, "lann\r")
-  expect shows(screen, "Budget 13:00 *1m? Bo Edna on time") and not shows(screen, "flagged")
+  shown = desk.press_at(12, 10, "lann\r")
+  expect shows(shown, "Budget 13:00 *1m? Bo Edna on time") and not shows(shown, "flagged")
 }
 
 test "an assignment goes by what's left, and pauses the story only if it's accepted" {
@@ -170,4 +174,56 @@ test "an open picker's hours follow the clock, and it keeps what was typed and s
   expect shows(later, "Who takes Budget (50m)?") and shows(later, "Bo only 40m free")
   expect not shows(later, "Al only")
   expect shows(desk.press("\r"), "Refused: Bob would be 10m short.")
+}
+
+// Sets the scene's clock to this long after 7 January began.
+fn set_clock(time: Duration) {
+  move_clock(times.moment_of(at(0)) + time - main_host().run_function(() => Clock.now()))
+}
+
+fn saved_newsroom() -> Text { saved.encode(newsroom().state.desk) }
+
+test "a story counts down while the board is closed, and time alone never saves it" with scenarios {
+  scenarios.run(main.main, autostart: false, () => {
+    set_clock(10h)
+    first = start_on(saved_newsroom())
+    press(first, "w", "*2h")
+    set_clock(10h + 58s)
+    wait(1500ms)
+    expect shows(screen(first), "Budget 12:00 *2h Ann")
+    wait(2s)
+    expect shows(screen(first), "Budget 12:00 *1h59m Ann")
+
+    wait(9m)
+    first.signal(:kill)
+    _ = first.wait_for_exit(1s)
+    bytes = read_file("desk/board.json")
+
+    set_clock(10h + 45m)
+    second = start_command("", has_terminal: true)
+    press(second, "", "*1h15m")
+    expect shows(screen(second), "Budget 12:00 *1h15m Ann Edna on time")
+    wait(15m)
+    press(second, "", "*1h ")
+    expect read_file("desk/board.json") == bytes
+
+    second.type_text("/profile\rq")
+    expect second.wait_for_exit(1s) == 0 and read_file("desk/board.json") == bytes
+
+    set_clock(33h + 30m)
+    third = start_command("", has_terminal: true)
+    press(third, "", "1m?")
+    expect shows(screen(third), " 1m? Ann Edna ! 1m short")
+    expect shows(screen(third), " 3h Ann Edna ! 3h01m short")
+  })
+}
+
+test "a board with two stories running for one reporter is left alone" with scenarios {
+  scenarios.run(main.main, autostart: false, () => {
+    edited = saved_newsroom().replace(`"notes"`, `"running_since": "2027-01-07T10:00:00Z", "notes"`)
+    write_file("desk/board.json", edited)
+    running = start_command("", has_terminal: true)
+    expect running.wait_for_exit(1s) == 1 and read_file("desk/board.json") == edited
+    expect output_of(running).contains("Ann has two stories running")
+  })
 }
