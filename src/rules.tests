@@ -1,9 +1,10 @@
 // Presses keys at random, and checks the rules in NOTES.md after each. The sums here are written
-// from the spec, and use none of the program's.
+// from the spec, and use none of the program's, apart from each story's count, which `check_counts`
+// follows from one key to the next.
 import idmap { Id }
 import ./app { App }
 import ./board { Board, Brief, Reporter, Story }
-import ./capacity { Minute }
+import ./capacity { Minute, Shift }
 import ./driver { Driver, down, escape, shows }
 import ./outlook { Status }
 import ./sample
@@ -22,10 +23,12 @@ type Step =
   | set_hours(Choice)
   | set_deadline(Choice)
   | set_title
+  | start_or_pause
   | cut
   | new_story(Choice, Choice)
   | new_reporter(Choice)
   | set_shift(Choice, Choice)
+  | put_off_shift(Choice)
   | remove_editor(Choice)
   | leave(Choice)
   | accept
@@ -47,11 +50,13 @@ fn keys_for(step: Step, in_proposal: Bool) -> Text {
     :set_hours(hours) => "h{hours}:30\r"
     :set_deadline(hours) => "d+{hours}:30\r"
     :set_title => "t!\r"
+    :start_or_pause => "w"
     :cut => "x"
     :new_story(_, _) | :leave(_) if in_proposal => ""  // n and l aren't keys there.
     :new_story(due, hours) => "n+\r+{due + 1}h\r{hours}:20\r\r"
     :new_reporter(start) => "R{start}\r{start + 9}-16\r"
     :set_shift(row, end) => "\t{down.repeat(row)}s{11 + 3 * end}\r"
+    :put_off_shift(row) => "\t{down.repeat(row)}s12-18\r"
     :remove_editor(row) => "\t\t{down.repeat(row)}x\t"
     :leave(row) => "l{pick(row)}"
     :accept => "y"
@@ -61,6 +66,11 @@ fn keys_for(step: Step, in_proposal: Bool) -> Text {
   }
 }
 
+// Returns a story's brief, with the hours that it has at this minute.
+fn brief_at(story: Story, now: Minute) -> Brief {
+  Brief { ..story.brief, work: story.work_left(now), ran_out: story.has_run_out(now) }
+}
+
 // Returns a reporter's stories, counting those that an open proposal would give them.
 fn briefs_of(state: App, reporter: Id<Reporter>) -> List<Brief> {
   state.desk.stories.ids()
@@ -68,7 +78,7 @@ fn briefs_of(state: App, reporter: Id<Reporter>) -> List<Brief> {
       id => state.desk.stories.at(id).reporter == reporter
         or state.proposal?.takers.get(id) == reporter
     )
-    .map(id => state.desk.stories.at(id).brief)
+    .map(id => brief_at(state.desk.stories.at(id), state.clock.now))
 }
 
 fn can_finish(state: App, reporter: Id<Reporter>, extra: [Brief], now: Minute) -> Bool {
@@ -107,7 +117,7 @@ fn edited(brief: Brief, step: Step, now: Minute) -> Brief {
   match step {
     :bump => Brief { ..brief, deadline: brief.deadline + 15 }
     :bump_back => Brief { ..brief, deadline: brief.deadline - 15 }
-    :set_hours(hours) => Brief { ..brief, work: hours * 60 + 30 }
+    :set_hours(hours) => Brief { ..brief, work: hours * 60 + 30, ran_out: false }
     :set_deadline(hours) => Brief { ..brief, deadline: now + hours * 60 + 30 }
     :set_title => Brief { ..brief, title: "{brief.title}!" }
     else => brief
@@ -120,7 +130,8 @@ fn check_change(before: App, after: App, step: Step, now: Minute) {
     is_selected = id == before.selected_story()
     expect after.desk.stories.has(id) == not (is_selected and step is :cut)
     story = after.desk.stories.get(id) else continue
-    expect story.brief == if is_selected { edited(was.brief, step, now) } else { was.brief }
+    brief = brief_at(was, now)
+    expect brief_at(story, now) == if is_selected { edited(brief, step, now) } else { brief }
     expect story.editor == was.editor or (is_selected and step is :change_editor(_))
 
     if story.reporter == was.reporter { continue }
@@ -134,6 +145,92 @@ fn check_change(before: App, after: App, step: Step, now: Minute) {
   }
 }
 
+data Count { left: Int, is_running: Bool, ran_out: Bool }
+
+fn count_of(story: Story, now: Minute) -> Count {
+  Count {
+    left: story.work_left(now),
+    is_running: story.is_running(now),
+    ran_out: story.has_run_out(now),
+  }
+}
+
+fn shift_for(desk: Board, story: Story) -> Shift? { desk.reporters.at(try story.reporter).shift }
+
+fn is_on_shift(desk: Board, story: Story, now: Minute) -> Bool {
+  shift_for(desk, story) is some(shift) and shift.start <= now and now < shift.end
+}
+
+// Returns the story that this step should start or pause.
+fn toggled_by(step: Step, before: App, now: Minute) -> Id<Story>? {
+  id = try before.selected_story()
+  is_allowed = before.proposal is none and is_on_shift(before.desk, before.desk.stories.at(id), now)
+  if step is :start_or_pause and is_allowed { id } else { none }
+}
+
+// Plays the clock a minute at a time, and then the key.
+fn check_counts(before: App, after: App, step: Step, now: Minute) {
+  toggled = toggled_by(step, before, now)
+  for id in before.desk.stories.ids() {
+    was = before.desk.stories.at(id)
+    story = after.desk.stories.get(id) else continue
+    var count = count_of(was, before.clock.now)
+    for minute in before.clock.now..now {
+      if not count.is_running { break }
+      if count.left == 1 { count.ran_out = true } else { count.left -= 1 }
+      count.is_running = is_on_shift(before.desk, was, minute + 1)
+    }
+
+    if step is :set_hours(hours) and id == before.selected_story() {
+      (count.left, count.ran_out) = (hours * 60 + 30, false)
+    }
+
+    if toggled is some(chosen) and before.desk.stories.at(chosen).reporter == was.reporter {
+      count.is_running = id == chosen and not count.is_running
+    }
+
+    if story.reporter != was.reporter or not is_on_shift(after.desk, story, now) {
+      count.is_running = false
+    }
+
+    expect count_of(story, now) == count
+  }
+
+  for id in after.reporters {
+    expect after.at_work.has(id)
+      == after.desk.stories.values.any(story => story.reporter == id and story.is_running(now))
+  }
+}
+
+// Returns the warning that's due once this story has been started, by trying each minute of it.
+fn expected_warning(state: App, started: Story, now: Minute) -> Text {
+  reporter = started.reporter else panic("it has just been started")
+  earlier = briefs_of(state, reporter)
+    .filter(brief => brief.deadline < started.brief.deadline)
+    .sorted_by(brief => (brief.deadline, brief.title))
+
+  for minute in now..now + started.work_left(now) {
+    if earlier.any(brief => minutes_short(state, reporter, brief.deadline, minute + 1) > 0) {
+      name = state.desk.reporters.at(reporter).name
+      return "{name} must switch to {earlier[0].title} by {state.clock.show(minute)}."
+    }
+  }
+
+  ""
+}
+
+fn check_notice(before: App, after: App, now: Minute) {
+  if before.selected_story() is none { return }
+  id = toggled_by(:start_or_pause, before, now) else {
+    expect after.notice.starts_with("Refused: ")
+    return
+  }
+
+  story = after.desk.stories.at(id)
+  expect after.notice
+    == if story.is_running(now) { expected_warning(after, story, now) } else { "" }
+}
+
 fn expected_status(state: App, id: Id<Story>, now: Minute) -> Status {
   story = state.desk.stories.at(id)
   reporter = (if state.proposal is some(proposed) {
@@ -142,7 +239,7 @@ fn expected_status(state: App, id: Id<Story>, now: Minute) -> Status {
     story.reporter
   }) else {
     staying = state.desk.reporters.by_id.ids().filter(other => other != state.proposal?.leaver)
-    is_possible = staying.any(other => can_finish(state, other, [story.brief], now))
+    is_possible = staying.any(other => can_finish(state, other, [brief_at(story, now)], now))
     return if is_possible { :open } else { :no_taker }
   }
 
@@ -154,7 +251,8 @@ fn expected_status(state: App, id: Id<Story>, now: Minute) -> Status {
   }
 
   short = judged.map(brief => minutes_short(state, reporter, brief.deadline, now)).max() else 0
-  if short > 0 { :short(short) } else { :on_time }
+  if short > 0 { return :short(short) }
+  if state.proposal is none and story.has_run_out(now) { :check_in } else { :on_time }
 }
 
 fn check_flags(state: App, screen: Str, now: Minute) {
@@ -167,7 +265,7 @@ fn check_flags(state: App, screen: Str, now: Minute) {
       == expected_status(state, id, now)
   }
 
-  flagged = listed.count(id => expected_status(state, id, now) is :short(_) | :no_taker)
+  flagged = listed.count(id => expected_status(state, id, now) is :check_in | :short(_) | :no_taker)
   expect if flagged > 0 {
     shows(screen, "desk {flagged} flagged")
   } else {
@@ -183,19 +281,20 @@ fn check_fresh(state: App) {
   expect accepted.proposal is none
 }
 
-fn hours_on(desk: Board) -> (List<Reporter>, List<(Minute, Int)>) {
+fn hours_on(desk: Board, now: Minute) -> (List<Reporter>, List<(Minute, Int)>) {
   assigned = desk.stories.values.filter(story => story.reporter is not none)
   (
     desk.reporters.by_id.values,
-    assigned.map(story => (story.brief.deadline, Int(story.brief.work))),
+    assigned.map(story => (story.brief.deadline, Int(story.work_left(now)))),
   )
 }
 
 // Ids aren't saved, so this names the people.
-fn as_listed(desk: Board) -> List<(Brief, Text, Text?)> {
+fn as_listed(desk: Board) -> List<(Brief, Shift?, Text, Text?)> {
   desk.stories.values.map(
     story => (
       story.brief,
+      story.stint,
       desk.editors.at(story.editor).name,
       story.reporter.map(id => desk.reporters.at(id).name),
     )
@@ -217,17 +316,24 @@ fn take_step(edit desk: Driver, step: Step) {
     screen = desk.press(if open is :confirm_cut(_) { "y" } else { escape })
   }
 
-  if step is :set_shift(_, _) { screen = desk.press("\t\t") }
+  if step is :set_shift(_, _) | :put_off_shift(_) { screen = desk.press("\t\t") }
 
   after = desk.state
   expect not desk.session.take_hand_over()
   check_links(after.desk)
   check_change(before, after, step, desk.now)
+  check_counts(before, after, step, desk.now)
+  if step is :start_or_pause { check_notice(before, after, desk.now) }
   check_flags(after, screen, desk.now)
   check_saving(after.desk)
 
+  if step is :wait(_) {
+    expect after.revision == before.revision and after.proposal?.takers == before.proposal?.takers
+  }
+
   proposed = after.proposal else return
-  is_remade = proposed.origin is not :adjusted and hours_on(after.desk) != hours_on(before.desk)
+  is_remade = proposed.origin is not :adjusted
+    and hours_on(after.desk, desk.now) != hours_on(before.desk, desk.now)
   if before.proposal is none or step is :propose_again or is_remade { check_fresh(after) }
 }
 
@@ -242,6 +348,11 @@ fn desk_with_notes() -> Driver {
 
 test "each key that edits a story changes only its own field, during a departure too" {
   var desk = desk_with_notes()
+  if each(false, true) {
+    take_step(edit desk, :start_or_pause)
+    take_step(edit desk, :wait(1))
+  }
+
   if each(false, true) { take_step(edit desk, :leave(0)) }
   edits: List<Step> = [
     :bump,
@@ -264,6 +375,21 @@ test "the rules hold whatever keys are pressed" (steps: List<Step>, leaver: Choi
   // Few runs would get far into a departure by chance.
   if leaver is some(row) { take_step(edit desk, :leave(row)) }
   for step in steps.first_items(30) { take_step(edit desk, step) }
+}
+
+// Few of those runs would have a story running for long.
+test "the rules hold on a desk that's hard at work" (rounds: List<(Choice, Choice, Step)>) {
+  set_time_limit(120s)
+  var desk = desk_with_notes()
+  for (move, length, step) in rounds.first_items(8) {
+    if move > 0 {
+      take_step(edit desk, if move == 1 { :move_down } else { :move_up })
+    }
+
+    take_step(edit desk, :start_or_pause)
+    take_step(edit desk, :wait(length))
+    take_step(edit desk, step)
+  }
 }
 
 test "no key causes a panic, at any size of screen" (choices: List<u8>, columns: u8, rows: u8) {
