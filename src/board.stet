@@ -1,5 +1,5 @@
 // The desk's stories, reporters and editors, and every change that can be made to them.
-part countdown
+part countdown, proofs/countdown
 
 import idmap { Id, IdMap, NamedIdMap }
 import unicode
@@ -50,6 +50,21 @@ pub type Board {
     if @stories.get(id) is some(story) {
       @editors.has(story.editor)
         and if story.reporter is some(reporter) { @reporters.has(reporter) }
+    }
+  }
+  // A stint lies within the shift of the story's reporter, and ends with it.
+  claim every id: Id<Story> {
+    if @stories.get(id) is some(story) and story.stint is some(stint) {
+      story.reporter is some(reporter)
+        and @reporters.get(reporter)?.shift is some(shift)
+        and shift.start <= stint.start
+        and stint.end == shift.end
+    }
+  }
+  // A reporter works on one story at a time.
+  claim every first: Id<Story>, second: Id<Story> {
+    if @stories.get(first) is some(one) and @stories.get(second) is some(other) {
+      first == second or one.reporter != other.reporter or one.stint is none or other.stint is none
     }
   }
   // Apart from loading a saved board, `reassign` is the only way to hand a story to a reporter.
@@ -241,7 +256,7 @@ pub fn Board.remove_story(edit self, story: Id<Story>) {
 
 // For loading a saved board, whose reporters may have fallen behind since they took their stories.
 pub fn Board.restore_reporter(edit self, story: Id<Story>, reporter: Id<Reporter>) {
-  require @stories.has(story) and @reporters.has(reporter)
+  require @stories.has(story) and @reporters.has(reporter) and @stories.at(story).stint is none
   claim changes_only_story(old self, self, story, Story { ..(old @stories).at(story), reporter })
 
   @stories.at(story).reporter = reporter
@@ -403,7 +418,7 @@ pub fn reassigned(stories: IdMap<Story>, change: Reassignment, now: Minute) -> I
   after
 }
 
-spec fn reporter_after(
+pub spec fn reporter_after(
   change: Reassignment,
   story: Id<Story>,
   was: Id<Reporter>?,

@@ -3,7 +3,7 @@
 part proofs/proposal
 
 import idmap { Id, IdMap }
-import ./board { Board, Reassignment, Reporter, Story, jobs_of, reassigned }
+import ./board { Board, Reassignment, Reporter, Story, jobs_of, reassigned, reporter_after }
 import ./capacity { Job, Minute, Workload, feasible_at_every_minute, is_feasible, work_due_by }
 import ./outlook { Outlook, Row, can_be_taken }
 import ./planner

@@ -36,6 +36,30 @@ proof fn work_by_ids(stories: IdMap<Story>, reporter: Id<Reporter>, now: Minute,
   prove every at, id in stories.ids() { stories.get(id) == stories.values[at] }
 }
 
+// A story that changes hands is paused, which leaves it with the work that it had at this minute.
+proof fn work_after(
+  stories: IdMap<Story>,
+  change: Reassignment,
+  taker: Id<Reporter>,
+  now: Minute,
+  minute: Minute,
+) {
+  spec after = reassigned(stories, change, now)
+  claim work_due_by(jobs_of(after, taker, now), minute)
+    == stories.ids().sum(id => if reporter_after(change, id, stories.get(id)?.reporter) == taker {
+      work_if_due(stories, id, now, minute)
+    } else {
+      0
+    })
+
+  prove every id in stories.ids() {
+    work_if_due(after, id, now, minute) == work_if_due(stories, id, now, minute)
+      and after.get(id)?.reporter == reporter_after(change, id, stories.get(id)?.reporter)
+  }
+
+  work_by_ids(after, taker, now, minute)
+}
+
 // A taker's work is what they had, and what they gain from the leaver.
 proof fn work_gained(
   desk: Board,
@@ -57,8 +81,8 @@ proof fn work_gained(
         0
       })
 
-  work_by_ids(before, taker, now, minute)
-  work_by_ids(after, taker, now, minute)
+  work_after(desk.stories, Reassignment { takers: Map(), leaver }, taker, now, minute)
+  work_after(desk.stories, change, taker, now, minute)
 }
 
 // What the planner is told: the leaver's stories in some order, and everyone else's workloads.
