@@ -40,11 +40,6 @@ pub proof fn a_minute_takes_at_most_one(desk: Board, id: Id<Reporter>, now: Minu
 
   spec stories = desk.stories.values
   prove every at, story in stories { desk.stories.get(desk.stories.id_at(at)) == story }
-  prove every at, story in stories {
-    every other in 0..at {
-      not (falls(story, id, now, next) and falls(stories[other], id, now, next))
-    }
-  }
 
   one_falls(stories, id, now, next)
 }

@@ -138,7 +138,6 @@ proof fn same_work(
     == work_due_by(staying.values()[position].jobs, minute)
       + planner.work_given(jobs_for(desk.stories, stories, now), plan, position, minute)
 
-  prove staying.get(taker) == staying.values()[position]
   work_gained(desk, leaver, change, taker, now, minute)
   permutation_sum(
     stories,
