@@ -1,10 +1,11 @@
 # Notes
 
 ## Open questions about the spec
-- What should a running story do while the clock is set back to before it was started? It can't gain
-  more than was counted, and has to match a board that was closed meanwhile (rule 12). So it holds
-  still until the clock is back at that minute, and rule 11 doesn't cover that wait. `h`, or pausing
-  and starting it, makes it count at once.
+- Should `z` give a story back to a reporter who has no time for it? The ticket says that it comes
+  back with its reporter, but rule 3 forbids that, so it comes back with none. That's so even if they
+  were already behind when it was cut a moment ago, and whenever its deadline has passed.
+- Who should have a story that's put back after its reporter has left, or its editor was removed?
+  Rules 1 and 2 forbid naming them. So it comes back with no reporter, and `z` asks for an editor.
 
 ## Rules that must always hold
 1. Every story has exactly one editor, who is on the desk, and at most one reporter.
@@ -21,8 +22,11 @@
 10. Each minute that passes takes at most one minute off a reporter's work, and none unless they're
     on shift with a story running.
 11. While someone works on their earliest-due story and its hours haven't run out, time passing never
-    puts any of their stories further behind.
+    puts any of their stories further behind, unless the clock shows a time before its count began.
 12. Hours, marks and statuses are the same whether or not the board stayed open.
+13. A story that's put back has the title, deadline, hours and notes that it was taken off with, and
+    is on the board once.
+14. Putting a story back changes no other story, and pauses none.
 
 ## Other rules
 - A reporter's hours are a shift, with a start and an end. Their capacity before a deadline is the
@@ -42,10 +46,20 @@
   with `! check in` where it would be `on time`, except in a proposal.
 - A clock that's set back returns the minutes that were counted since the story was last started,
   given hours or had its reporter's shift changed. If it's set back into the shift, that also undoes
-  the pause at the shift's end.
+  the pause at the shift's end. If it's set back to before the count began, the story holds still
+  until the clock is back at that minute, even if its reporter falls behind meanwhile.
 - If finishing a story that's just been started would leave short one of its reporter's that's due
   earlier, the screen says until the next key when they must switch to their first story. That's the
   last minute at which all the earlier ones are on time, or the present one. It starts anyway.
+- `z` puts back the story that was last taken off, paused, with the hours and any `?` that it had in
+  that minute. It selects the story and moves to the table of stories. It's refused while a proposal
+  is open, and then if there's no story to put back. The help doesn't list it.
+- Just one story is remembered, until it's put back, another is taken off, or the board closes.
+- After a cut, the screen names the story until the next key, and offers `z` unless a proposal is open.
+- A story that's put back has its reporter only if they're on the desk and could be assigned it at
+  that minute. Otherwise it has none, and the screen says why until the next key.
+- If its editor has been removed, `z` asks who edits it, or says to add an editor if there's none. It's
+  still remembered until one is picked. Someone who's added again under the same name is a new person.
 - In a proposal, a reporter's `*` is for a story of their own, and not one that they would receive.
 - An open picker's hours follow the clock, but its order doesn't change.
 - A reporter who's behind can't be given more, even a story that's due much later. So an overdue
