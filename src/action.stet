@@ -3,7 +3,7 @@ import idmap { Id }
 import ./board {
   Board, Brief, Editor, Name, Reassignment, Reporter, Story, changes_only_editor,
   changes_only_reporter, changes_only_story, is_given_hours, is_given_shift, is_reassigned,
-  is_started,
+  is_put_back, is_started,
 }
 import ./capacity { Minute, Shift, Work }
 import ./proposal { Proposal }
@@ -25,6 +25,8 @@ pub type Action =
   // Moves a deadline by this many minutes.
   | bump(Id<Story>, Int)
   | remove_story(Id<Story>)
+  // Puts back the story that was last cut. If its editor has been removed, this asks for another.
+  | put_back(new_editor: Id<Editor>?)
   | add_reporter(Reporter)
   | set_shift(Id<Reporter>, Shift)
   | begin_departure(Id<Reporter>)
@@ -51,6 +53,7 @@ pub spec fn Action.is_carried_out(
   before: Board,
   after: Board,
   proposed: Reassignment?,
+  last_cut: Story?,
   now: Minute,
 ) -> Bool {
   match self {
@@ -93,6 +96,15 @@ pub spec fn Action.is_carried_out(
     :unassign(id) => before.stories.get(id) is some(was)
       and changes_only_story(before, after, id, was.handed_to(none, now))
     :remove_story(id) => changes_only_story(before, after, id, none)
+    :put_back(new_editor) => {
+      cut = last_cut else return false
+      editor = new_editor else cut.editor
+      if before.editors.has(editor) {
+        is_put_back(before, after, Story { ..cut, editor }, now)
+      } else {
+        identical(after, before)
+      }
+    }
     :add_reporter(reporter) => any id: Id<Reporter> {
       not before.reporters.has(id) and changes_only_reporter(before, after, id, reporter)
     }
@@ -129,7 +141,13 @@ pub spec fn Action.steers(self, before: Proposal?, after: Proposal?, desk: Board
 
 // Says whether the board has to turn this action down. It refuses no other, though for adding
 // someone that's only tested.
-pub spec fn Action.breaks_a_rule(self, desk: Board, proposed: Reassignment?, now: Minute) -> Bool {
+pub spec fn Action.breaks_a_rule(
+  self,
+  desk: Board,
+  proposed: Reassignment?,
+  last_cut: Story?,
+  now: Minute,
+) -> Bool {
   match self {
     :assign(story, taker) => proposed is none
       and not desk.is_in_time(Reassignment { takers: Map.of_pairs([(story, taker)]) }, now)
@@ -140,6 +158,7 @@ pub spec fn Action.breaks_a_rule(self, desk: Board, proposed: Reassignment?, now
       or not (desk.stories.get(id)?.reporter is some(reporter)
         and desk.reporters.get(reporter)?.shift is some(shift)
         and shift.start <= now < shift.end)
+    :put_back(_) => proposed is not none or last_cut is none or desk.editors.by_id.size() == 0
     :remove_editor(editor) => any id: Id<Story> { desk.stories.get(id)?.editor == editor }
     :add_editor(editor) => desk.has_editor_like(editor.name)
     :add_reporter(reporter) => desk.has_reporter_like(reporter.name)

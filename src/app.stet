@@ -16,6 +16,9 @@ pub type App {
   pub readonly clock: WallClock,
   // While a reporter is leaving, the tables show their stories as this would share them out.
   pub readonly proposal: Proposal? = none,
+  // The story that was last taken off the board, paused at that minute. Its people may since have
+  // gone.
+  pub readonly last_cut: Story? = none,
   // What the three tables list. `refresh` works these out after each change, and not for each key.
   pub readonly outlook: Outlook,
   pub readonly reporters: List<Id<Reporter>> = [],
@@ -103,27 +106,34 @@ fn App.select(edit self, story: Id<Story>) {
   if @outlook.rows.find_where(row => row.story == story) is some(at) { @story_row = at }
 }
 
+const needs_editor = "Every story needs an editor. Press E to add one."
+
 pub fn App.begin_story(edit self) {
-  if @editors.is_empty() {
-    @notice = "Every story needs an editor. Press E to add one."
-  } else {
-    @dialog = :form(form.new_story())
-  }
+  if @editors.is_empty() { @notice = needs_editor } else { @dialog = :form(form.new_story()) }
 }
 
 data OffTheCalendar {}
 
-type CantWork = departure_open | no_reporter | off_shift(Id<Reporter>)
+data DepartureOpen {}
+
+type CantWork = no_reporter | off_shift(Id<Reporter>)
+type CantPutBack = nothing_cut | no_editors
 
 // If the action is refused, the notice says why, and its dialog stays open for another try.
 pub fn App.perform(edit self, action: Action) {
   // The board changes just as was asked, unless that's forbidden, and then not at all. Any change
   // is due to be saved.
   spec is_forbidden =
-    action.breaks_a_rule(old @desk, (old @proposal)?.reassignment(), old @clock.now)
+    action.breaks_a_rule(old @desk, (old @proposal)?.reassignment(), old @last_cut, old @clock.now)
   claim if @revision != old @revision {
     not is_forbidden
-      and action.is_carried_out(old @desk, @desk, (old @proposal)?.reassignment(), old @clock.now)
+      and action.is_carried_out(
+        old @desk,
+        @desk,
+        (old @proposal)?.reassignment(),
+        old @last_cut,
+        old @clock.now,
+      )
   } else {
     (is_forbidden or action is :add_reporter(_) | :add_editor(_)) and identical(@desk, old @desk)
   }
@@ -155,10 +165,14 @@ pub fn App.perform(edit self, action: Action) {
         "Refused: that editor still has {use.story_count.with_noun("story", "stories")}."
       board.NameTaken(_) => "Refused: someone already has that name."
       OffTheCalendar(_) => "Refused: the deadline can't move that far."
+      DepartureOpen(_) => "Refused: finish the departure first."
       CantWork(reason) => match reason {
-        :departure_open => "Refused: finish the departure first."
         :no_reporter => "Refused: the story has no reporter."
         :off_shift(reporter) => "Refused: {@desk.reporters.at(reporter).name} isn't on shift."
+      }
+      CantPutBack(reason) => match reason {
+        :nothing_cut => "Refused: there's no story to put back."
+        :no_editors => needs_editor
       }
     }
 
@@ -192,10 +206,16 @@ fn App.switch_warning(self, started: Id<Story>) -> Text? {
 
 fn App.apply(edit self, action: Action) {
   spec is_forbidden =
-    action.breaks_a_rule(old @desk, (old @proposal)?.reassignment(), old @clock.now)
+    action.breaks_a_rule(old @desk, (old @proposal)?.reassignment(), old @last_cut, old @clock.now)
   claim if succeeds {
     not is_forbidden
-      and action.is_carried_out(old @desk, @desk, (old @proposal)?.reassignment(), old @clock.now)
+      and action.is_carried_out(
+        old @desk,
+        @desk,
+        (old @proposal)?.reassignment(),
+        old @last_cut,
+        old @clock.now,
+      )
   } else {
     (is_forbidden or action is :add_reporter(_) | :add_editor(_)) and identical(@desk, old @desk)
   }
@@ -229,7 +249,12 @@ fn App.apply(edit self, action: Action) {
       deadline = Minute.of(@brief(story).deadline + minutes) else fail OffTheCalendar {}
       @desk.set_brief(story, Brief { ..@brief(story), deadline })
     }
-    :remove_story(story) => @desk.remove_story(story)
+    :remove_story(story) => {
+      @desk.pause(story, @clock.now)
+      @last_cut = @desk.stories.at(story)
+      @desk.remove_story(story)
+    }
+    :put_back(new_editor) => @put_back(new_editor)
     :add_reporter(reporter) => _ = @desk.add_reporter(reporter)
     :set_shift(reporter, shift) => @desk.set_shift(reporter, shift, @clock.now)
     :begin_departure(leaver) => {
@@ -262,10 +287,42 @@ fn App.set_reporter(edit self, story: Id<Story>, reporter: Id<Reporter>?) {
 
 fn App.start_or_pause(edit self, story: Id<Story>) {
   now = @clock.now
-  if @proposal is not none { fail CantWork.departure_open }
+  if @proposal is not none { fail DepartureOpen {} }
   reporter = @desk.stories.at(story).reporter else fail CantWork.no_reporter
   if not @desk.reporters.at(reporter).shift.includes(now) { fail CantWork.off_shift(reporter) }
 
   if @desk.stories.at(story).is_running(now) { return @desk.pause(story, now) }
   @desk.start(story, now)
+}
+
+fn App.put_back(edit self, new_editor: Id<Editor>?) {
+  if @proposal is not none { fail DepartureOpen {} }
+  cut = @last_cut else fail CantPutBack.nothing_cut
+  if @desk.editors.by_id.size() == 0 { fail CantPutBack.no_editors }
+
+  editor = new_editor else cut.editor
+  if not @desk.editors.has(editor) {
+    @dialog = :picker(picker.of_editors(self, cut.brief.title, chosen => :put_back(chosen)))
+    return
+  }
+
+  story = @desk.add_story(cut.brief, editor)
+  if cut.reporter is some(reporter)
+      and hand_back(edit @desk, story, reporter, @clock.now) is some(reason) {
+    @notice = "Put {cut.brief.title} back with no reporter, since {reason}."
+  }
+
+  @last_cut = none
+  @refresh()
+  @select(story)
+}
+
+// Gives a story to the reporter who had it, by the same rule as any assignment, or returns why not.
+fn hand_back(edit desk: Board, story: Id<Story>, reporter: Id<Reporter>, now: Minute) -> Text? {
+  if not desk.reporters.has(reporter) { return "the one who had it has left" }
+  desk.reassign(Reassignment { takers: Map.of_pairs([(story, reporter)]) }, now) catch overload {
+    return "{desk.reporters.at(reporter).name} would be {show_minutes(overload.shortfall)} short"
+  }
+
+  none
 }

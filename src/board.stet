@@ -133,6 +133,25 @@ pub spec fn is_reassigned(before: Board, after: Board, change: Reassignment, now
     }
 }
 
+// The story is on the board once more, and isn't running. It has its reporter just if they're on
+// the desk and could finish it with all of their other work. Nothing else changes.
+pub spec fn is_put_back(before: Board, after: Board, cut: Story, now: Minute) -> Bool {
+  job = Job { deadline: cut.brief.deadline, work: cut.brief.work }
+  has_time = cut.reporter is some(id)
+    and before.reporters.get(id)?.shift is some(shift)
+    and is_feasible(shift, jobs_of(before.stories, id, now) + [job], now)
+
+  story = Story {
+    brief: cut.brief,
+    editor: cut.editor,
+    reporter: if has_time { cut.reporter } else { none },
+  }
+
+  any id: Id<Story> {
+    not before.stories.has(id) and changes_only_story(before, after, id, story)
+  }
+}
+
 // The same people have the same shifts and the same work, which is due at the same times.
 pub spec fn has_same_hours(before: Board, after: Board, now: Minute) -> Bool {
   every id: Id<Reporter> {

@@ -29,6 +29,11 @@ pub fn Driver.press(edit self, keys: Str) -> Text {
   frame.text()
 }
 
+pub fn Driver.press_at(edit self, hour: Int, minute: Int, keys: Str = "") -> Text {
+  @now = sample.at(hour, minute)
+  @press(keys)
+}
+
 // Returns whether a line of the screen has these words together, however they're spaced.
 pub fn shows(screen: Str, words: Str) -> Bool {
   screen.lines().any(line => line.words().list().join(" ").contains(words))

@@ -47,6 +47,12 @@ pub fn show(edit state: App, now: Minute) {
     ui.focus("stories")
   }
 
+  if ui.is_pressed(:char('z')) {
+    revision = state.revision
+    state.perform(:put_back(none))
+    if state.revision != revision { ui.focus("stories") }
+  }
+
   if ui.is_pressed(:char('q')) { ui.quit() }
   if not state.notice.is_empty() { ui.text(state.notice, style: alarm) }
   help.show(state)

@@ -16,11 +16,6 @@ fn newsroom() -> Driver {
   desk
 }
 
-fn Driver.press_at(edit self, hour: Int, minute: Int, keys: Str = "") -> Text {
-  @now = at(hour, minute)
-  @press(keys)
-}
-
 // Quits, and opens what was saved in the same minute.
 fn Driver.restart(edit self) {
   now = @now

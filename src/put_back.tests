@@ -1,0 +1,171 @@
+// Cuts stories and puts them back from the keyboard.
+import server/scenarios { HostProcess, main_host, move_clock, start_command, wait }
+import ./board { Board }
+import ./driver { Driver, down, escape, shows }
+import ./main
+import ./sample { at }
+import ./saved
+import ./scenes { press, screen, start_on }
+import ./times
+
+const nothing_cut = "Refused: there's no story to put back."
+
+// Ann and Bo work from 9:00 to 17:00. It's 10:00, and Budget is selected.
+fn newsroom() -> Driver {
+  var desk = Driver(Board.new())
+  _ = desk.press("EEdna\rRAnn\r9-17\rRBo\r9-17\r")
+  _ = desk.press("nBudget\r13:00\r2\r\raann\rnProfile\r16:00\r3\r\raann\r")
+  _ = desk.press("nCourts\r17:00\r1\r\rabo\r/budget\r")
+  desk.state.perform(:set_notes(sample.story(desk.state.desk, "Budget"), "Call the mayor."))
+  desk
+}
+
+fn Driver.titles(self) -> List<Text> {
+  @state.outlook.rows.map(row => Text(@state.desk.stories.at(row.story).brief.title))
+}
+
+test "z puts back the story that was cut, and selects it" {
+  var desk = newsroom()
+  expect shows(desk.press("xy"), "Ann 09:00-17:00 1 ")
+
+  back = desk.press("{down}z")
+  expect shows(back, "Budget 13:00 2h Ann Edna on time") and shows(back, "Ann 09:00-17:00 2 ")
+  expect shows(back, "Notes: Call the mayor.") and desk.state.notice == ""
+  expect desk.state.selected_story() == sample.story(desk.state.desk, "Budget")
+}
+
+test "only the last cut is remembered, and only until it's put back" {
+  var desk = newsroom()
+  expect shows(desk.press("z"), nothing_cut)
+  _ = desk.press("xyxyx{escape}")
+  expect shows(desk.press("z"), "Profile 16:00 3h Ann Edna on time")
+  expect shows(desk.press("z"), nothing_cut) and desk.titles() == ["Profile", "Courts"]
+}
+
+test "a running story comes back paused, with the hours that it had when the cut was confirmed" {
+  var desk = newsroom()
+  _ = desk.press("w")
+  _ = desk.press_at(10, 20, "x")
+  _ = desk.press_at(10, 30, "y")
+  expect shows(desk.press_at(10, 45, "z"), "Budget 13:00 1h30m Ann Edna on time")
+  expect shows(desk.press_at(11, 0), "Budget 13:00 1h30m Ann Edna on time")
+}
+
+test "a story that had run out keeps its mark, and its reporter's other runs on" {
+  var desk = newsroom()
+  _ = desk.press("w")
+  expect shows(desk.press_at(12, 10), "Budget 13:00 *1m? Ann")
+  _ = desk.press("xyw")
+
+  back = desk.press_at(12, 20, "z")
+  expect shows(back, "Budget 13:00 1m? Ann Edna ! check in")
+  expect shows(back, "Profile 16:00 *2h50m Ann Edna on time")
+}
+
+test "other edits are kept, and the status is that of the present minute" {
+  var desk = newsroom()
+  _ = desk.press("uxyb")
+  back = desk.press_at(11, 30, "z")
+  expect shows(back, "Budget 13:00 2h - Edna ! no one can") and shows(back, "Profile 16:15")
+  expect desk.state.notice == ""
+}
+
+test "z waits for a departure to be finished, whether or not there's a story to put back" {
+  var desk = newsroom()
+  expect shows(desk.press("lbo\rz"), "Refused: finish the departure first.")
+  expect shows(desk.press("xyz"), "Refused: finish the departure first.")
+  _ = desk.press(escape)
+  expect shows(desk.press("z"), "Courts 17:00 1h Bo Edna on time")
+}
+
+test "z works from any table with no stories left, and moves to the stories unless it's refused" {
+  var desk = newsroom()
+  tabs = each("", "\t", "\t\t")
+  back = desk.press("xyxyxy{tabs}z")
+  expect shows(back, "Courts 17:00 1h Bo Edna on time") and shows(back, "x cut")
+
+  refused = desk.press("\tz")
+  expect shows(refused, nothing_cut) and shows(refused, "s change shift")
+}
+
+test "a story goes back to its reporter if it fits exactly, and not a minute later" {
+  var desk = newsroom()
+  _ = desk.press("xy")
+  expect shows(desk.press_at(11, 0, "z"), "Budget 13:00 2h Ann Edna on time")
+
+  _ = desk.press("xy")
+  back = desk.press_at(11, 1, "z")
+  expect shows(back, "Budget 13:00 2h - Edna ! no one can") and shows(back, "Call the mayor.")
+  expect shows(back, "Put Budget back with no reporter, since Ann would be 1m short.")
+  expect shows(desk.press("z"), nothing_cut)
+}
+
+test "a story doesn't go back to a reporter whose time has since been given to another" {
+  var desk = newsroom()
+  back = desk.press("xynFlood\r16:00\r1:30\r\raann\rz")
+  expect shows(back, "Budget 13:00 2h - Edna open") and shows(back, "Ann would be 30m short.")
+  expect shows(back, "Profile 16:00 3h Ann Edna on time")
+  expect shows(back, "Flood 16:00 1h30m Ann Edna on time")
+}
+
+test "a story whose reporter has left comes back with none, even if another has their name" {
+  var desk = newsroom()
+  _ = desk.press(each("/courts\rxylbo\ry", "lbo\rxyy", "lbo\rxyyRBo\r9-17\r"))
+  back = desk.press("z")
+  expect shows(back, "Courts 17:00 1h - Edna open")
+  expect shows(back, "Put Courts back with no reporter, since the one who had it has left.")
+}
+
+test "a story whose editor has been removed waits until another is picked" {
+  var desk = newsroom()
+  expect not shows(desk.press("EEli\reeli\rxy\t\t{down}x"), "Eli")
+  expect shows(desk.press("z"), "Who edits Budget?")
+  _ = desk.press(escape)
+  expect desk.titles() == ["Profile", "Courts"]
+
+  back = desk.press("z\r")
+  expect shows(back, "Budget 13:00 2h Ann Edna on time") and shows(back, "Call the mayor.")
+  expect shows(desk.press("z"), nothing_cut)
+}
+
+test "with no editors left, z says to add one, and the story is still remembered" {
+  var desk = newsroom()
+  expect shows(desk.press("xyxyxy\t\txz"), "Every story needs an editor. Press E to add one.")
+  back = desk.press("EEli\rz\r")
+  expect shows(back, "Courts 17:00 1h Bo Eli on time") and shows(back, "x cut")
+}
+
+fn start_newsroom() -> HostProcess {
+  move_clock(times.moment_of(at(10)) - main_host().run_function(() => Clock.now()))
+  start_on(saved.encode(newsroom().state.desk))
+}
+
+test "a story that's put back is saved at once" with scenarios {
+  scenarios.run(main.main, autostart: false, () => {
+    first = start_newsroom()
+    press(first, "x", "Cut or filed?")
+    press(first, "yz", "Notes: Call the mayor.")
+    wait(1s)
+    first.signal(:kill)
+    _ = first.wait_for_exit(1s)
+
+    second = start_command("", has_terminal: true)
+    press(second, "", "Notes: Call the mayor.")
+    expect shows(screen(second), "Budget 13:00 2h Ann Edna on time")
+  })
+}
+
+test "a cut is forgotten when the board closes" with scenarios {
+  scenarios.run(main.main, autostart: false, () => {
+    first = start_newsroom()
+    first.type_text("xyxyxy\t\tz")
+    wait(1s)
+    expect shows(screen(first), "Courts 17:00 1h Bo Edna on time")
+    first.type_text("xyq")
+    expect first.wait_for_exit(1s) == 0
+
+    second = start_command("", has_terminal: true)
+    press(second, "z", nothing_cut)
+    expect shows(screen(second), "Edna 0")
+  })
+}
