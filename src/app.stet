@@ -28,7 +28,7 @@ pub type App {
   pub reporter_row: Size = 0,
   pub editor_row: Size = 0,
   pub dialog: Dialog? = none,
-  // Why the last key did nothing, or a warning about what it did.
+  // Why the last key did nothing, or a word about what it did.
   pub notice: Text = "",
   // Goes up whenever the board may have changed.
   pub readonly revision: Int = 0,
@@ -187,6 +187,11 @@ pub fn App.perform(edit self, action: Action) {
   @refresh()
   if action is :start_or_pause(story) and @switch_warning(story) is some(warning) {
     @notice = warning
+  }
+
+  if action is :remove_story(_) and @last_cut is some(cut) {
+    offer = if @proposal is none { " Press z to put it back." } else { "" }
+    @notice = "Took {cut.brief.title} off the board.{offer}"
   }
 }
 

@@ -34,6 +34,19 @@ test "z puts back the story that was cut, and selects it" {
   expect desk.state.selected_story() == sample.story(desk.state.desk, "Budget")
 }
 
+test "a cut says how to put the story back, until the next key" {
+  var desk = newsroom()
+  expect not shows(desk.press("x{escape}"), "Took")
+  expect shows(desk.press("xy"), "Took Budget off the board. Press z to put it back.")
+  expect shows(desk.press_at(10, 5), "Took Budget") and not shows(desk.press(down), "Budget")
+}
+
+test "a cut doesn't offer z while a proposal is open" {
+  var desk = newsroom()
+  shown = desk.press("lbo\rxy")
+  expect shows(shown, "Took Courts off the board.") and not shows(shown, "Press z")
+}
+
 test "only the last cut is remembered, and only until it's put back" {
   var desk = newsroom()
   expect shows(desk.press("z"), nothing_cut)

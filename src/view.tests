@@ -59,7 +59,7 @@ test "x cuts a story only after y" {
   var desk = Driver(sample.desk())
   _ = desk.press("x{escape}")
   expect desk.state.desk.stories.size() == 4
-  expect not shows(desk.press("xy"), "Harbor fire")
+  expect not shows(desk.press("xy").replace("Took Harbor fire off the board.", ""), "Harbor fire")
   expect shows(desk.press("{down}{down}xyxyxyxy"), "Edna 0")
 }
 
