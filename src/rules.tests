@@ -25,6 +25,7 @@ type Step =
   | set_title
   | start_or_pause
   | cut
+  | put_back
   | new_story(Choice, Choice)
   | new_reporter(Choice)
   | set_shift(Choice, Choice)
@@ -52,6 +53,7 @@ fn keys_for(step: Step, in_proposal: Bool) -> Text {
     :set_title => "t!\r"
     :start_or_pause => "w"
     :cut => "x"
+    :put_back => "z"
     :new_story(_, _) | :leave(_) if in_proposal => ""  // n and l aren't keys there.
     :new_story(due, hours) => "n+\r+{due + 1}h\r{hours}:20\r\r"
     :new_reporter(start) => "R{start}\r{start + 9}-16\r"
@@ -308,12 +310,46 @@ fn check_saving(desk: Board) {
   expect again.editors.by_id.values == desk.editors.by_id.values
 }
 
+// Follows the story that's remembered from one key to the next, and checks what z makes of it.
+fn check_last_cut(before: App, after: App, step: Step, now: Minute) {
+  if step is :cut and before.selected_story() is some(id) {
+    was = before.desk.stories.at(id)
+    expect after.last_cut == Story { ..was, brief: brief_at(was, now), stint: none }
+    return
+  }
+
+  if step is not :put_back {
+    expect after.last_cut == before.last_cut
+    return
+  }
+
+  added = after.desk.stories.ids().filter(id => not before.desk.stories.has(id))
+  if before.proposal is not none or before.last_cut is none or before.editors.is_empty() {
+    expect added.is_empty() and after.last_cut == before.last_cut and after.notice != ""
+    return
+  }
+
+  cut = before.last_cut else panic("that was just tested")
+  expect added.size == 1 and after.selected_story() == added[0] and after.last_cut is none
+  story = after.desk.stories.at(added[0])
+  expect brief_at(story, now) == cut.brief and not story.is_running(now)
+  expect story.editor == cut.editor or not before.desk.editors.has(cut.editor)
+
+  has_time = cut.reporter is some(reporter)
+    and before.desk.reporters.has(reporter)
+    and can_finish(before, reporter, [cut.brief], now)
+  expect story.reporter == if has_time { cut.reporter } else { none }
+  expect (after.notice == "") == (story.reporter == cut.reporter)
+}
+
 fn take_step(edit desk: Driver, step: Step) {
   before = desk.state
   if step is :wait(length) { desk.now += [1, 15, 90][length] }
   var screen = desk.press(keys_for(step, desk.state.proposal is not none))
   if desk.state.dialog is some(open) {
-    screen = desk.press(if open is :confirm_cut(_) { "y" } else { escape })
+    screen = desk.press(
+      if open is :confirm_cut(_) { "y" } else if step is :put_back { "\r" } else { escape }
+    )
   }
 
   if step is :set_shift(_, _) | :put_off_shift(_) { screen = desk.press("\t\t") }
@@ -323,6 +359,7 @@ fn take_step(edit desk: Driver, step: Step) {
   check_links(after.desk)
   check_change(before, after, step, desk.now)
   check_counts(before, after, step, desk.now)
+  check_last_cut(before, after, step, desk.now)
   if step is :start_or_pause { check_notice(before, after, desk.now) }
   check_flags(after, screen, desk.now)
   check_saving(after.desk)
@@ -390,6 +427,32 @@ test "the rules hold on a desk that's hard at work" (rounds: List<(Choice, Choic
     take_step(edit desk, :wait(length))
     take_step(edit desk, step)
   }
+}
+
+// Few of them would put a story back after much had changed, either.
+test "the rules hold whatever happens between a cut and z" (
+  rounds: List<(Step, Step, Step)>,
+  leaver: Choice?,
+) {
+  set_time_limit(120s)
+  var desk = desk_with_notes()
+  for (first, second, third) in rounds.first_items(4) {
+    steps: List<Step> = [first, :cut, second, third]
+    for step in steps { take_step(edit desk, step) }
+    if leaver is some(row) {
+      take_step(edit desk, :leave(row))
+      take_step(edit desk, :accept)
+    }
+
+    take_step(edit desk, :put_back)
+  }
+}
+
+test "the rules hold when a story is put back after its editor was removed" {
+  var desk = desk_with_notes()
+  steps: List<Step> = [:change_editor(1), :cut, :remove_editor(1), :put_back]
+  for step in steps { take_step(edit desk, step) }
+  expect desk.state.editors.size == 1 and desk.state.desk.stories.size() == 4
 }
 
 test "no key causes a panic, at any size of screen" (choices: List<u8>, columns: u8, rows: u8) {
