@@ -139,6 +139,17 @@ pub spec fn Action.steers(self, before: Proposal?, after: Proposal?, desk: Board
   }
 }
 
+// Returns the story that's remembered once this action has been carried out. A cut replaces it, and
+// it's forgotten only when it's back on the board.
+pub spec fn Action.remembered(self, before: Board, last_cut: Story?, now: Minute) -> Story? {
+  match self {
+    :remove_story(id) => before.stories.get(id).map(story => story.paused(now))
+    :put_back(new_editor)
+      if last_cut is some(cut) and before.editors.has(new_editor else cut.editor) => none
+    else => last_cut
+  }
+}
+
 // Says whether the board has to turn this action down. It refuses no other, though for adding
 // someone that's only tested.
 pub spec fn Action.breaks_a_rule(

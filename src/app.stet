@@ -3,7 +3,7 @@
 import idmap { Id }
 import unicode
 import ./action { Action }
-import ./board { Board, Brief, Editor, Reassignment, Reporter, Story, has_same_hours }
+import ./board { Board, Brief, Editor, Reassignment, Reporter, Story, has_same_hours, is_put_back }
 import ./capacity { Minute }
 import ./form { Form }
 import ./outlook { Outlook }
@@ -68,6 +68,7 @@ pub fn App.new(take desk: Board, take clock: WallClock) -> App {
 
 pub fn App.set_time(edit self, now: Minute) {
   claim @clock.now == now and identical(@desk, old @desk) and identical(@proposal, old @proposal)
+  claim @last_cut == old @last_cut
 
   if now == @clock.now { return }
   @clock.now = now
@@ -136,6 +137,20 @@ pub fn App.perform(edit self, action: Action) {
       )
   } else {
     (is_forbidden or action is :add_reporter(_) | :add_editor(_)) and identical(@desk, old @desk)
+  }
+
+  claim @last_cut
+    == if @revision != old @revision {
+      action.remembered(old @desk, old @last_cut, old @clock.now)
+    } else {
+      old @last_cut
+    }
+
+  // Putting a story back disturbs no other.
+  claim if action is :put_back(_) {
+    every id: Id<Story> {
+      not (old @desk).stories.has(id) or @desk.stories.get(id) == (old @desk).stories.get(id)
+    }
   }
 
   claim if @revision != old @revision {
@@ -231,6 +246,13 @@ fn App.apply(edit self, action: Action) {
     identical(@proposal, old @proposal) and identical(@outlook, old @outlook)
   }
 
+  claim @last_cut
+    == if succeeds {
+      action.remembered(old @desk, old @last_cut, old @clock.now)
+    } else {
+      old @last_cut
+    }
+
   claim identical(@clock, old @clock) and @revision == old @revision
 
   match action {
@@ -311,9 +333,8 @@ fn App.put_back(edit self, new_editor: Id<Editor>?) {
     return
   }
 
-  story = @desk.add_story(cut.brief, editor)
-  if cut.reporter is some(reporter)
-      and hand_back(edit @desk, story, reporter, @clock.now) is some(reason) {
+  (story, refusal) = add_again(edit @desk, Story { ..cut, editor }, @clock.now)
+  if refusal is some(reason) {
     @notice = "Put {cut.brief.title} back with no reporter, since {reason}."
   }
 
@@ -322,12 +343,22 @@ fn App.put_back(edit self, new_editor: Id<Editor>?) {
   @select(story)
 }
 
-// Gives a story to the reporter who had it, by the same rule as any assignment, or returns why not.
-fn hand_back(edit desk: Board, story: Id<Story>, reporter: Id<Reporter>, now: Minute) -> Text? {
-  if not desk.reporters.has(reporter) { return "the one who had it has left" }
-  desk.reassign(Reassignment { takers: Map.of_pairs([(story, reporter)]) }, now) catch overload {
-    return "{desk.reporters.at(reporter).name} would be {show_minutes(overload.shortfall)} short"
+// Adds a story, and gives it to the reporter who had it by the same rule as any assignment. Returns
+// its new id, and the reason if they can't have it.
+fn add_again(edit desk: Board, cut: Story, now: Minute) -> (Id<Story>, Text?) {
+  claim is_put_back(old desk, desk, cut, now)
+
+  story = desk.add_story(cut.brief, cut.editor)
+  reporter = cut.reporter else return (story, none)
+  if not desk.reporters.has(reporter) { return (story, "the one who had it has left") }
+
+  change = Reassignment { takers: Map.of_pairs([(story, reporter)]) }
+  proof board.one_more_job(old desk, desk, story, change, reporter, now)
+  desk.reassign(change, now) catch overload {
+    name = desk.reporters.at(reporter).name
+    return (story, "{name} would be {show_minutes(overload.shortfall)} short")
   }
 
-  none
+  prove board.changes_only_story(old desk, desk, story, Story { ..cut, stint: none })
+  (story, none)
 }

@@ -1,5 +1,5 @@
 // The desk's stories, reporters and editors, and every change that can be made to them.
-part countdown, proofs/countdown
+part countdown, proofs/countdown, proofs/put_back
 
 import idmap { Id, IdMap, NamedIdMap }
 import unicode
@@ -246,6 +246,8 @@ pub fn Board.add_story(edit self, take brief: Brief, editor: Id<Editor>) -> Id<S
   require @editors.has(editor)
   claim not (old @stories).has(result)
   claim changes_only_story(old self, self, result, Story { brief: old brief, editor })
+  claim @stories.values == (old @stories).values + [@stories.at(result)]
+  claim @stories.position_of(result) == (old @stories).size()
 
   @stories.add(Story { brief, editor })
 }
