@@ -24,9 +24,5 @@ pub proof fn one_more_job(
     == jobs_of(before.stories, reporter, now)
       + [Job { deadline: story.brief.deadline, work: story.brief.work }]
 
-  prove every at, other in added.stories.ids() {
-    added.stories.get(other) == added.stories.values[at] and after.get(other) == after.values[at]
-  }
-
   prove after.values == before.stories.values + [Story { ..story, reporter }]
 }
