@@ -55,7 +55,8 @@
   that minute. It selects the story and moves to the table of stories. It's refused while a proposal
   is open, and then if there's no story to put back. The help doesn't list it.
 - Just one story is remembered, until it's put back, another is taken off, or the board closes.
-- After a cut, the screen names the story until the next key, and offers `z` unless a proposal is open.
+- After a cut, the screen names the story until the next key, and offers `z` unless a proposal is
+  open.
 - A story that's put back has its reporter only if they're on the desk and could be assigned it at
   that minute. Otherwise it has none, and the screen says why until the next key.
 - If its editor has been removed, `z` asks who edits it, or says to add an editor if there's none. It's
