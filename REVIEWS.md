@@ -37,3 +37,32 @@ NOTES.md has the rules that hold today.
   Refusing those would also refuse a saved board that already has them.
 - **Keys are dropped for half a second after the user's editor fails,** while the board waits to see
   whether a signal follows. No harm came of it.
+
+## 7 January 2027, after `w` and `z`
+Tried on the built program: `x` and `z` twice over, from each table, in a proposal, with a story
+running or run out, and after its people had gone; a minute passing with notes, a dialog or a
+proposal open, or the board closed; a board.json that was cut short, linked, replaced or given odd
+`running_since` times; odd titles, names, hours and deadlines; long lists and small screens; Ctrl-Z;
+25 departures of 20 stories, of which the slowest took 5 seconds; and 15,000 random keys, clicks and
+pastes, with resizing. A clock that's set back was tried in a test.
+
+### Bugs
+None found.
+
+### Left for the owner
+Each of these was seen, and README.md or NOTES.md says that it's so.
+- **`x` and then `z` at once can take a story from its reporter, even one that was `on time`.** Ann
+  has Budget (2h, due five minutes ago) and Profile (3h, due in six hours, `on time`). Cut Profile,
+  and press `z`: "Put Profile back with no reporter, since Ann would be 2h short." It's Budget that's
+  short, and `a` won't give Profile back to her until that's dealt with. The ticket has a story come
+  back with its reporter, but rule 3 forbids it. Should `z` be an exception? This is the first open
+  question in NOTES.md.
+- **Editing a shift by hand can restart yesterday's story, and lose the minutes that were counted.**
+  A 2h story ran for the last 90 minutes of yesterday's shift, so the board shows `30m`, paused. With
+  the shift in board.json changed to one that began an hour ago, it shows `*1h`, with no message.
+  README.md says to change `running_since` too, but that's easy to miss for a story that looks
+  paused. Should the board warn of a `running_since` that's outside its reporter's shift?
+- **A proposal doesn't flag a story whose hours have run out.** Ann left one at `1m?`, due in 30
+  minutes. It went to Bo, who had one minute to spare by then, as `on time`, and became `! check in`
+  only once the proposal was accepted and Ann was gone. The ticket for `w` asked for this. Should a
+  proposal ask for new hours first?
