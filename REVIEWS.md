@@ -66,3 +66,40 @@ Each of these was seen, and README.md or NOTES.md says that it's so.
   minutes. It went to Bo, who had one minute to spare by then, as `on time`, and became `! check in`
   only once the proposal was accepted and Ann was gone. The ticket for `w` asked for this. Should a
   proposal ask for new hours first?
+
+## 7 January 2027, where the first two didn't look
+Tried on the built program: closing by `q`, SIGTERM and a closed terminal after the file or its
+folder was spoiled; 15 kills during saves; a limit on file size; odd FOLDER and TMPDIR values; links
+outside the temporary folder; editors that remove the draft, get Ctrl-C or leave a process behind;
+notes with every Unicode character; terminal replies and unusual keys; 48 runs of keys sent all at
+once and one by one; titles and names such as "Proposal" and "Editors"; similar names in the picker;
+midnight and both changes of the clocks with a story running; and departures built to be slow.
+
+### Bug
+1. **Closing the terminal loses the whole board if board.json was damaged, or its folder removed,
+   since the last change.** In an empty folder, add the editor Edna and the story Fire. From another
+   shell, run `: > desk/board.json`, as a slip like `jq . desk/board.json > desk/board.json` would.
+   Then close the board's terminal window.
+   - **Right:** Edna and Fire can still be recovered. Rule 7 says that closing the board doesn't lose
+     the desk's work, and README.md says that this covers a file that's removed or damaged meanwhile.
+     The board still had all of it, and the disk could be written.
+   - **Seen:** The screen gave no warning. The program ended by SIGHUP and left only the empty
+     board.json, which the next start refuses. Standard error said that "the board is printed above",
+     but that terminal was gone. After `rm -r desk`, nothing was left at all.
+   - NOTES.md does say that the board is printed in this case, and after `q` or SIGTERM that keeps
+     the work. With only board.json removed, a closed terminal writes it again, as it should.
+
+### Left for the owner
+Each of these was seen.
+- **Quitting after board.json was replaced by an older valid board drops the newer work, with no
+  message.** Open board.json in a text editor, add the story Fire on the board, save the editor's old
+  text, and press `q`. It exits with 0, and Fire is in no file. NOTES.md says that such a file is left
+  alone, as an earlier ticket asked. Should the board keep its own version beside it, and say so?
+- **Typing someone's whole name exactly can select someone else.** With Jose and José on the desk,
+  `a`, "José" and Enter gives the story to Jose. Likewise "Lee Kim" can pick Kim Lee, and "Li Li"
+  picks Li. `l` does the same. Both are listed, so it shows before Enter. Should an exact name come
+  first?
+- **Accepting a proposal is slow if one person takes thousands of stories.** With one-minute stories
+  and a shift of six days, written by hand, `y` took 0.3 seconds for 500, 12 for 2,000 and 163 for
+  5,000. No real desk has that, so it isn't counted as a bug, but README.md's tenth of a second for
+  5,000 stories holds only if they're spread out.
