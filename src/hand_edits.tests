@@ -1,29 +1,16 @@
 // Someone changes board.json while the board is open.
 import file_details
-import io
 import sim
 import server/scenarios {
   HostProcess, main_host, read_file, remove_file, set_disk_fault, start_command, wait, write_file,
 }
 import ./main
-import ./scenes { council_vote, output_of, press, screen, start_on }
+import ./scenes { board_file, copies, council_vote, notice_for, output_of, press, screen, start_on }
 
 const with_hand = council_vote.replace(
   `"stories": [`,
   `"stories": [{"title": "Hand", "deadline": "2027-03-01T15:00:00Z", "minutes": 5, "editor": "Edna"}, `,
 )
-
-fn board_file() -> Text {
-  read_file("desk/board.json") else panic("board.json is missing")
-}
-
-// Returns the name and contents of each other file in the board's folder.
-fn copies() -> List<(Text, Text)> {
-  main_host()
-    .run_function(() => io.list_names("desk") catch _ { panic("desk can't be listed") })
-    .filter(name => name != "board.json")
-    .map(name => (name, read_file("desk/{name}") else panic("{name} isn't text")))
-}
 
 // Bumps the story, and expects one more copy, which holds `edited` and is named on the screen.
 fn bump_over(running: HostProcess, edited: Str, due: Str) {
@@ -69,10 +56,6 @@ test "keys that were typed ahead don't hide the name of a copy" with scenarios {
     expect output_of(running).contains("deskboard: {notice_for(2)}")
     expect not output_of(running).contains("deskboard: {notice_for(1)}")
   })
-}
-
-fn notice_for(number: Int) -> Text {
-  "board.json was changed elsewhere. That version is kept as board-copy-{number}.json"
 }
 
 fn allow_new_files(is_allowed: Bool) {

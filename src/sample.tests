@@ -31,6 +31,18 @@ pub fn desk() -> Board {
   made
 }
 
+// Ann and Bo work from 9:00 to 17:00, and Ann has Budget, which takes 2h and is due at 13:00.
+pub fn budget_desk() -> Board {
+  var made = Board.new()
+  edna = made.add_editor(Editor { name: "Edna" })
+  shift = Shift { start: at(9), end: at(17) }
+  ann = made.add_reporter(Reporter { name: "Ann", shift })
+  _ = made.add_reporter(Reporter { name: "Bo", shift })
+  budget = made.add_story(Brief { title: "Budget", deadline: at(13), work: 120 }, edna)
+  made.reassign(Reassignment { takers: Map.of_pairs([(budget, ann)]) }, at(9))
+  made
+}
+
 pub fn reporter(among: Board, key: Text) -> Id<Reporter> {
   among.reporters.find(key) else panic("there's no reporter {key}")
 }

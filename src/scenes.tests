@@ -1,7 +1,12 @@
 // These tests run whole copies of the program on a simulated machine.
+import io
 import extra/tui
-import server/scenarios { HostProcess, becomes_true, start_command, wait, write_file }
+import server/scenarios {
+  HostProcess, becomes_true, main_host, move_clock, read_file, start_command, wait, write_file,
+}
 import ./main
+import ./sample { at }
+import ./times
 
 pub fn screen(running: HostProcess) -> Text {
   var pane = tui.Pane.new(80, 24, 0)
@@ -28,6 +33,27 @@ pub fn start_on(contents: Str) -> HostProcess {
   running = start_command("", has_terminal: true)
   press(running, "", "News desk")
   running
+}
+
+// Sets the scene's clock to this long after 7 January began.
+pub fn set_clock(time: Duration) {
+  move_clock(times.moment_of(at(0)) + time - main_host().run_function(() => Clock.now()))
+}
+
+pub fn board_file() -> Text {
+  read_file("desk/board.json") else panic("board.json is missing")
+}
+
+// Returns the name and contents of each other file in the board's folder.
+pub fn copies() -> List<(Text, Text)> {
+  main_host()
+    .run_function(() => io.list_names("desk") catch _ { panic("desk can't be listed") })
+    .filter(name => name != "board.json")
+    .map(name => (name, read_file("desk/{name}") else panic("{name} isn't text")))
+}
+
+pub fn notice_for(number: Int) -> Text {
+  "board.json was changed elsewhere. That version is kept as board-copy-{number}.json"
 }
 
 test "a second copy is kept out, and a killed one has lost nothing" with scenarios {

@@ -1,12 +1,10 @@
 // Starts and pauses stories from the keyboard, and watches the screen as the clock moves.
-import server/scenarios { main_host, move_clock, read_file, start_command, wait, write_file }
+import server/scenarios { read_file, start_command, wait, write_file }
 import ./board { Board }
 import ./driver { Driver, down, escape, shows }
 import ./main
-import ./sample { at }
 import ./saved
-import ./scenes { output_of, press, screen, start_on }
-import ./times
+import ./scenes { output_of, press, screen, set_clock, start_on }
 
 // Ann and Bo work from 9:00 to 17:00. It's 10:00, and Budget is selected.
 fn newsroom() -> Driver {
@@ -169,11 +167,6 @@ test "an open picker's hours follow the clock, and it keeps what was typed and s
   expect shows(later, "Who takes Budget (50m)?") and shows(later, "Bo only 40m free")
   expect not shows(later, "Al only")
   expect shows(desk.press("\r"), "Refused: Bob would be 10m short.")
-}
-
-// Sets the scene's clock to this long after 7 January began.
-fn set_clock(time: Duration) {
-  move_clock(times.moment_of(at(0)) + time - main_host().run_function(() => Clock.now()))
 }
 
 fn saved_newsroom() -> Text { saved.encode(newsroom().state.desk) }
