@@ -1,6 +1,9 @@
 // Closes the board after something has happened to its file.
 import io
-import server/scenarios { HostProcess, main_host, set_disk_fault, start_command, wait, write_file }
+import server/scenarios {
+  HostProcess, main_host, read_file_bytes, remove_file, set_disk_fault, start_command, wait,
+  write_file,
+}
 import ./main
 import ./sample
 import ./saved
@@ -77,5 +80,114 @@ test "closing leaves an untouched file alone, and prints a board that it can't s
     second.type_text("q")
     expect second.wait_for_exit(1s) == 1 and output_of(second).contains(`"title": "Budget"`)
     expect board_file() == ""
+  })
+}
+
+table Ending  | exit_code: Int {
+  quit        | 0
+  ctrl_c      | 130
+  hangup      | 129
+  interrupt   | 130
+  quit_signal | 131
+  terminate   | 143
+}
+
+fn end(running: HostProcess, ending: Ending) {
+  match ending {
+    :quit => running.type_text("q")
+    :ctrl_c => running.type_text("\x03")
+    :hangup => running.signal(:hup)
+    :interrupt => running.signal(:int)
+    :quit_signal => running.signal(:quit)
+    :terminate => running.signal(:term)
+  }
+
+  expect running.wait_for_exit(1s) == ending.exit_code
+}
+
+type Event =
+  | add_story
+  | file_removed
+  | folder_removed
+  | cut_short(u8)
+  | overwritten(List<u8>)
+  // One of the files that the board has read or written is put back.
+  | restored(u8)
+
+type Events = List<Event> where it.size <= 4
+
+fn file_bytes() -> List<u8>? { read_file_bytes("desk/board.json") }
+
+// Returns the name and bytes of each file beside board.json.
+fn kept_files() -> List<(Text, List<u8>)> {
+  main_host()
+    .run_function(() => io.list_names("desk") catch io.Error { reason: :missing, .. } { [] })
+    .filter(name => name != "board.json")
+    .map(name => (name, read_file_bytes("desk/{name}") else panic("{name} was just listed")))
+}
+
+test "however it closes, the next start has its work, and any other version is kept" (
+  events: Events,
+  ending: Ending,
+) with scenarios {
+  scenarios.run(main.main, autostart: false, () => {
+    running = open_budget()
+    var titles: List<Text> = ["Budget"], own: List<List<u8>> = [copy budget_file().bytes]
+    for event in events {
+      before = file_bytes()
+      match event {
+        :add_story => {
+          titles.push("Story{titles.size}")
+          running.type_text("n{titles[titles.size - 1]}\r14:00\r1\r\r")
+        }
+        :file_removed => if before is not none { remove_file("desk/board.json") }
+        :folder_removed => remove_folder()
+        :cut_short(size) => if before is some(bytes) {
+          write_file("desk/board.json", bytes.first_items(size))
+        }
+        :overwritten(bytes) => write_file("desk/board.json", bytes)
+        :restored(version) => write_file("desk/board.json", own[version % own.size])
+      }
+
+      meddled = if event is :add_story { before } else { file_bytes() }
+      wait(3s)  // This is long enough for a save to be tried again.
+      if file_bytes() != meddled and file_bytes() is some(written) { own.push(written) }
+    }
+
+    (found, earlier) = (file_bytes(), kept_files())
+    end(running, ending)
+    expect not output_of(running).contains(`"stories"`)
+
+    var kept = copy earlier
+    if found == own.last() {
+      expect file_bytes() == found
+    } else if found is some(bytes) {
+      kept.push(("board-copy-{earlier.size + 1}.json", bytes))
+      expect output_of(running).contains("deskboard: {notice_for(kept.size)}")
+    }
+
+    expect kept_files() == kept
+    shown = next_start()
+    expect titles.all(title => shown.contains(title))
+  })
+}
+
+// The lock goes with the folder, so nothing keeps a second board out of a new one.
+test "two boards that close at once in a remade folder each leave their work" with scenarios {
+  scenarios.run(main.main, autostart: false, () => {
+    first = open_budget()
+    remove_folder()
+    second = start_command("", has_terminal: true)
+    press(second, "EEli\r", "Eli")
+    wait(1s)
+
+    simulate(only: [], () => {
+      first.type_text("q")
+      second.type_text("q")
+      for running in [first, second] { expect running.wait_for_exit(1m) == 0 }
+    })
+
+    files = copies().map(file => file.1) + [board_file()]
+    expect files.any(file => file.contains("Budget")) and files.any(file => file.contains("Eli"))
   })
 }
