@@ -15,7 +15,8 @@
 4. An editor can't be removed while a story still names them.
 5. When a reporter leaves, no story is lost, and nobody else's story moves.
 6. A story with no reporter is flagged if nobody can take it in time, and not if somebody can.
-7. Closing the board doesn't lose the desk's work.
+7. However the board closes, if it can save, the next start shows its work, and any version that was
+   changed elsewhere is kept.
 8. The board never overwrites something that it didn't read or write without keeping it and saying
    where.
 9. Every board that an earlier version opened still opens, unchanged.
@@ -99,9 +100,10 @@
 - A board.json that can't be read, or that breaks a rule, is left alone, and the program exits with 1.
   That includes a running story with no reporter, or two for one reporter.
 - A save that fails is shown and tried again. If it still fails at the end, the board is printed.
-- If board.json is missing when the board closes, it's written again. If there's nothing to save, a
-  file that was changed elsewhere is left alone. If that isn't a valid board, the board is printed,
-  and the program exits with 1.
+- However the board closes, it saves if board.json is missing or isn't what it last read or wrote,
+  even with no changes of its own. If the folder has gone, closing makes it again, though no other
+  save does. If that save succeeds, the exit is as for any other close.
+- If the folder is a link to one that has gone, that isn't made again, so the save fails.
 - Whenever the user's editor succeeds and the notes are the same, the screen says so until the next
   key, in case the editor didn't wait.
 - Bytes in notes that aren't UTF-8 become `�`. Whenever notes come back with more of those than they

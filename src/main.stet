@@ -102,13 +102,7 @@ fn save_or_print(edit state: State) {
   state.store.close(state.app.desk, edit state.app.copies) catch e {
     report_copies(state.app)
     Console.print(saved.encode(state.app.desk))
-    fail Failure {
-      message: match e {
-        io.Error(problem) => "can't save the board, so it's printed above: {problem}"
-        saved.Damaged(damage) =>
-          "board.json is no longer valid, so the board is printed above: {damage.reason}"
-      },
-    }
+    fail Failure { message: "can't save the board, so it's printed above: {e}" }
   }
 
   report_copies(state.app)

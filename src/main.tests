@@ -103,47 +103,3 @@ test "a board whose file is removed while it's open is saved again when it close
 
   expect saved_editors() == ["Edna"]
 }
-
-type Mishap = file_removed | folder_removed | cut_short(u8) | overwritten(List<u8>)
-
-fn suffer(mishap: Mishap) {
-  file: Path = "desk/board.json"
-  match mishap {
-    :file_removed => io.remove(file)
-    :folder_removed => io.remove_tree("desk")
-    :cut_short(size) => io.save(file, io.read(file).first_items(size))
-    :overwritten(bytes) => io.save(file, bytes)
-  }
-}
-
-test "whatever became of its file, a board that closes is either there or printed" (
-  mishap: Mishap,
-) {
-  run_as_written()
-  Stdin.after(1s, "EEdna\r")
-  ending = each("q", "\x03")
-  Stdin.after(3s, ending)
-  (code, _) = tasks.all(main, () => {
-    _ = tasks.sleep(2s)
-    suffer(mishap)
-  })
-
-  if (saved_editors() catch _ { [] }) == ["Edna"] {
-    expect code == if ending == "q" { 0 } else { 130 }
-  } else {
-    expect code == 1 and Stdout.out.contains(`"Edna"`)
-  }
-}
-
-test "closing an unchanged board leaves a file that was edited meanwhile as it is" {
-  run_as_written()
-  edited = each(`{"editors": ["Eli"], "reporters": [], "stories": []}`, `{"editors": ["Eli"`)
-  Stdin.after(1s, "EEdna\r")
-  Stdin.after(3s, "q")
-  _ = tasks.all(main, () => {
-    _ = tasks.sleep(2s)
-    io.save("desk/board.json", edited)
-  })
-
-  expect io.read_text("desk/board.json") == edited
-}

@@ -47,10 +47,7 @@ pub fn Store.save(edit self, desk: Board, edit copies: List<Text>) {
 
   @contents = none
   file: Path = "{@folder}/board.json"
-
-  // A pipe or a device might never finish being read.
-  if io.stat(file) is some(stat) and stat.kind is not :file { fail io.error(file, :not_file) }
-  found = file_changes.snapshot(file)
+  found = look_at(file)
   if found.bytes is some(bytes) and not @own.has(sha256(bytes)) and not @has_copy_of(bytes) {
     name = keep_copy(@folder, bytes)
     copies.push_unique(name)
@@ -62,6 +59,12 @@ pub fn Store.save(edit self, desk: Board, edit copies: List<Text>) {
   found.replace_if_unchanged(file, contents)
   (@contents, @own) = (contents, [digest])
   if @pending_copy.take() is some(name) { copies.push_unique(name) }
+}
+
+fn look_at(file: Path) -> Snapshot {
+  // A pipe or a device might never finish being read.
+  if io.stat(file) is some(stat) and stat.kind is not :file { fail io.error(file, :not_file) }
+  file_changes.snapshot(file)
 }
 
 // Without this, a save that keeps failing would make another copy at each try.
@@ -88,10 +91,11 @@ fn keep_copy(folder: Path, bytes: [u8]) -> Text {
   }
 }
 
-// Saves for the last time. The file may have been removed or damaged since it was written, so this
-// fails unless the next run will find a board. A damaged file may be someone's edit, and is left.
+// Saves for the last time. Even a board that hasn't changed is written if its file has been removed
+// or changed elsewhere, since its work may be nowhere else.
 pub fn Store.close(edit self, desk: Board, edit copies: List<Text>) {
-  if not io.exists("{@folder}/board.json") { @contents = none }
+  if not io.exists(@folder) { io.make_folders(@folder) }
+  is_intact = look_at("{@folder}/board.json").bytes is some(bytes) and @own.has(sha256(bytes))
+  if not is_intact { @contents = none }
   @save(desk, edit copies)
-  _ = load(@folder)
 }

@@ -68,5 +68,6 @@ os.remove(*glob.glob("*.md"))
 # The board can't be saved, so it's printed with the new notes, and their draft stays.
 board = open_notes(saves("unsaved"))
 os.rename("desk", "moved")
+open("desk", "w").close()  # With a file in its place, the folder can't be made again.
 board.program.terminate()
 assert b'"unsaved\\n"' in board.wait_for_end(-SIGTERM) and drafts() == ["unsaved\n"]
