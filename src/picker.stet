@@ -4,6 +4,7 @@ import extra/fuzzy
 import ./action { Action }
 import ./app { App }
 import ./board { Editor, Reporter, Story }
+import ./names { appearance }
 import ./times { show_minutes }
 
 pub data Choice { name: Text, detail: Text, is_unlikely: Bool = false, action: Action }
@@ -21,6 +22,15 @@ data Offer { story: Id<Story>, takers: List<Id<Reporter>> }
 
 // Returns the positions of the choices that match what has been typed, with the best first.
 pub fn Picker.matches(self) -> List<Size> {
+  // Typing a whole name never puts a different one first.
+  claim every whole in @choices {
+    if appearance(whole.name) == appearance(@query) and not appearance(@query).is_empty() {
+      result.first() is some(first)
+        and @choices.get(first) is some(choice)
+        and appearance(choice.name) == appearance(whole.name)
+    }
+  }
+
   fuzzy.query(@query).best_match_indexes(@choices.map(choice => choice.name), @choices.size)
 }
 
