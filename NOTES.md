@@ -28,6 +28,7 @@
 13. A story that's put back has the title, deadline, hours and notes that it was taken off with, and
     is on the board once.
 14. Putting a story back changes no other story, and pauses none.
+15. Typing the whole name of someone who's offered never selects a person with a different name.
 
 ## Other rules
 - A reporter's hours are a shift, with a start and an end. Their capacity before a deadline is the
@@ -63,6 +64,9 @@
 - If its editor has been removed, `z` asks who edits it, or says to add an editor if there's none. It's
   still remembered until one is picked. Someone who's added again under the same name is a new person.
 - In a proposal, a reporter's `*` is for a story of their own, and not one that they would receive.
+- In every picker, choices whose whole name or title has been typed come first, in the order that they
+  had before the typing, and the first is selected. They're compared as new names are. Text that would
+  be refused as a blank name is nobody's whole name, even on a saved board that has a blank one.
 - An open picker's hours follow the clock, but its order doesn't change.
 - A reporter who's behind can't be given more, even a story that's due much later. So an overdue
   story blocks its reporter until the desk moves its deadline or takes it off the board.

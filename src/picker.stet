@@ -14,13 +14,22 @@ pub type Picker {
   pub query: Text = "",
   pub row: Size = 0,
   choices: List<Choice>,
-  offer: Offer? = none,
+  // These are kept because working them out for each key is slow on a large desk.
+  appearances: List<Text>,
+  offer: Offer?,
 }
+  claim @appearances == @choices.map(choice => appearance(choice.name))
 
 // A story, and the reporters who are listed for it.
 data Offer { story: Id<Story>, takers: List<Id<Reporter>> }
 
-// Returns the positions of the choices that match what has been typed, with the best first.
+fn Picker.new(take title: Text, take choices: List<Choice>, take offer: Offer? = none) -> Picker {
+  appearances = choices.map(choice => appearance(choice.name))
+  Picker { title, choices, appearances, offer }
+}
+
+// Returns the positions of the choices that match what has been typed. Any whose whole name was
+// typed come first, and then the others, beginning with the best.
 pub fn Picker.matches(self) -> List<Size> {
   // Typing a whole name never puts a different one first.
   claim every whole in @choices {
@@ -31,7 +40,18 @@ pub fn Picker.matches(self) -> List<Size> {
     }
   }
 
-  fuzzy.query(@query).best_match_indexes(@choices.map(choice => choice.name), @choices.size)
+  ranked =
+    fuzzy.query(@query).best_match_indexes(@choices.map(choice => choice.name), @choices.size)
+  typed = appearance(@query)
+  if typed.is_empty() { return ranked }
+
+  // The search may not have found a whole name at all, since a capital makes it heed case.
+  var whole = List<Size>()
+  for position, name in @appearances {
+    if name == typed { whole.push(position) }
+  }
+
+  whole + ranked.filter(position => @appearances[position] != typed)
 }
 
 pub fn Picker.choice(self, position: Size) -> read Choice { @choices[position] }
@@ -46,7 +66,7 @@ pub fn of_stories(state: App) -> Picker {
     }
   })
 
-  Picker { title: "Find a story", choices }
+  Picker("Find a story", choices)
 }
 
 // Lists everyone but the story's own reporter, beginning with whoever has the most time for it.
@@ -72,7 +92,7 @@ fn list_takers(state: App, story: Id<Story>, takers: [Id<Reporter>]) -> Picker {
   })
 
   title = "Who takes {state.desk.stories.at(story).brief.title} ({show_minutes(job.work)})?"
-  Picker { title, choices, offer: Offer { story, takers } }
+  Picker(title, choices, Offer { story, takers })
 }
 
 // Returns a picker of takers with the hours of a new minute, or none for any other. The order is
@@ -89,7 +109,7 @@ pub fn of_leavers(state: App) -> Picker {
     action: :begin_departure(id),
   })
 
-  Picker { title: "Who is leaving?", choices }
+  Picker("Who is leaving?", choices)
 }
 
 pub fn of_editors(state: App, title: Str, action: fn(Id<Editor>) -> Action) -> Picker {
@@ -99,5 +119,5 @@ pub fn of_editors(state: App, title: Str, action: fn(Id<Editor>) -> Action) -> P
     action: action(row.editor),
   })
 
-  Picker { title: "Who edits {title}?", choices }
+  Picker("Who edits {title}?", choices)
 }
