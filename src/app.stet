@@ -51,6 +51,13 @@ fn outlook_for(desk: Board, proposal: Proposal?, now: Minute) -> Outlook {
     if proposal is some(proposed) { proposed.outlook(desk, now) } else { Outlook(desk, now) },
   )
 
+  // Whichever table is shown, it doesn't call a story on time when nobody knows how much is left.
+  claim every row in result.rows {
+    if row.status is :on_time {
+      desk.stories.get(row.story) is some(story) and not story.has_run_out(now)
+    }
+  }
+
   if proposal is some(proposed) { proposed.outlook(desk, now) } else { Outlook(desk, now) }
 }
 

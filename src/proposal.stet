@@ -123,10 +123,13 @@ pub fn Proposal.outlook(self, desk: Board, now: Minute) -> Outlook {
   claim every row in result.rows {
     desk.stories.get(row.story) is some(story)
       and if @takers.get(row.story) is some(taker) {
-        row.status is :on_time | :short(_)
-          and desk.reporters.get(taker) is some(reporter)
-          and row.status.is_flagged()
-            != is_feasible(reporter.shift, jobs_of(after, taker, now), now)
+        desk.reporters.get(taker) is some(reporter)
+          and if not is_feasible(reporter.shift, jobs_of(after, taker, now), now) {
+            row.status is :short(_) and row.status.is_flagged()
+          } else {
+            row.status is :on_time | :check_in
+              and row.status.is_flagged() == story.has_run_out(now)
+          }
       } else {
         row.status is :open | :no_taker
           and row.status.is_flagged() != can_be_taken(story, desk, after, @leaver, now)

@@ -254,7 +254,7 @@ fn expected_status(state: App, id: Id<Story>, now: Minute) -> Status {
 
   short = judged.map(brief => minutes_short(state, reporter, brief.deadline, now)).max() else 0
   if short > 0 { return :short(short) }
-  if state.proposal is none and story.has_run_out(now) { :check_in } else { :on_time }
+  if story.has_run_out(now) { :check_in } else { :on_time }
 }
 
 fn check_flags(state: App, screen: Str, now: Minute) {
@@ -277,7 +277,7 @@ fn check_flags(state: App, screen: Str, now: Minute) {
 
 // The board never refuses a fresh proposal, and no story that it leaves over could be added.
 fn check_fresh(state: App) {
-  expect state.outlook.rows.all(row => row.status is :on_time | :no_taker)
+  expect state.outlook.rows.all(row => row.status is :on_time | :check_in | :no_taker)
   var accepted = copy state
   accepted.perform(:accept_proposal)
   expect accepted.proposal is none
@@ -427,6 +427,14 @@ test "the rules hold on a desk that's hard at work" (rounds: List<(Choice, Choic
     take_step(edit desk, :wait(length))
     take_step(edit desk, step)
   }
+}
+
+// Few of them would have someone leave once a story's hours had run out.
+test "the rules hold when a reporter leaves with a story that has run out" (steps: List<Step>) {
+  set_time_limit(120s)
+  var desk = desk_with_notes()
+  opening: List<Step> = [:set_deadline(2), :start_or_pause, :wait(2), :leave(0)]
+  for step in opening + steps.first_items(8) { take_step(edit desk, step) }
 }
 
 // Few of them would put a story back after much had changed, either.
