@@ -29,6 +29,7 @@
     is on the board once.
 14. Putting a story back changes no other story, and pauses none.
 15. Typing the whole name of someone who's offered never selects a person with a different name.
+16. A story whose hours have run out is never shown as `on time`.
 
 ## Other rules
 - A reporter's hours are a shift, with a start and an end. Their capacity before a deadline is the
@@ -45,7 +46,8 @@
 - `h` sets what's left as of that minute, and a running story goes on running. No other edit of a
   story disturbs its count.
 - A story whose count would reach zero stays at one minute until `h` gives it new hours. It's flagged
-  with `! check in` where it would be `on time`, except in a proposal.
+  with `! check in` where it would be `on time`. That's so in a proposal too, where it still counts
+  as having a taker and can be accepted.
 - A clock that's set back returns the minutes that were counted since the story was last started,
   given hours or had its reporter's shift changed. If it's set back into the shift, that also undoes
   the pause at the shift's end. If it's set back to before the count began, the story holds still

@@ -26,6 +26,12 @@ pub fn unassigned_status(job: Job, workloads: Map<Id<Reporter>, Workload>) -> St
   if workloads.any((_, load) => job.work <= load.room(job.deadline)) { :open } else { :no_taker }
 }
 
+// Returns the status of a story whose reporter lacks this many minutes, if it's above zero.
+pub fn assigned_status(story: Story, shortfall: Int, now: Minute) -> Status {
+  if shortfall > 0 { return :short(shortfall) }
+  if story.has_run_out(now) { :check_in } else { :on_time }
+}
+
 pub data Outlook {
   // Every story, in order of deadline.
   rows: List<Row>,
@@ -86,6 +92,5 @@ pub spec fn can_be_taken(
 
 fn status_of(story: Story, workloads: Map<Id<Reporter>, Workload>, now: Minute) -> Status {
   reporter = story.reporter else return unassigned_status(story.job(now), workloads)
-  left = workloads[reporter].spare_at(story.brief.deadline)
-  if left < 0 { :short(-left) } else if story.has_run_out(now) { :check_in } else { :on_time }
+  assigned_status(story, -workloads[reporter].spare_at(story.brief.deadline), now)
 }

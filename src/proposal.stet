@@ -127,8 +127,7 @@ pub fn Proposal.outlook(self, desk: Board, now: Minute) -> Outlook {
           and if not is_feasible(reporter.shift, jobs_of(after, taker, now), now) {
             row.status is :short(_) and row.status.is_flagged()
           } else {
-            row.status is :on_time | :check_in
-              and row.status.is_flagged() == story.has_run_out(now)
+            row.status is :on_time | :check_in and row.status.is_flagged() == story.has_run_out(now)
           }
       } else {
         row.status is :open | :no_taker
@@ -138,12 +137,11 @@ pub fn Proposal.outlook(self, desk: Board, now: Minute) -> Outlook {
 
   workloads = desk.workloads_after(@reassignment(), now)
   stories = desk.in_deadline_order(desk.stories_reported_by(@leaver))
-  rows = stories.map(story => {
-    job = desk.stories.at(story).job(now)
-    taker = @takers.get(story)
-      else return Row { story, status: outlook.unassigned_status(job, workloads) }
-    shortfall = workloads[taker].shortfall()
-    Row { story, status: if shortfall > 0 { :short(shortfall) } else { :on_time } }
+  rows = stories.map(id => {
+    story = desk.stories.at(id)
+    taker = @takers.get(id)
+      else return Row { story: id, status: outlook.unassigned_status(story.job(now), workloads) }
+    Row { story: id, status: outlook.assigned_status(story, workloads[taker].shortfall(), now) }
   })
 
   // Each row is for the story in its place, so none is left out.
