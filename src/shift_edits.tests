@@ -1,0 +1,79 @@
+// Opens a board whose file was edited so that a story's count may have begun outside its shift.
+import server/scenarios { HostProcess, start_command, wait }
+import ./capacity { Minute, Shift }
+import ./driver { shows }
+import ./main
+import ./sample { at }
+import ./scenes { board_file, press, screen, set_clock, start_on }
+import ./times { moment_of }
+
+const day = 24 * 60
+const today = Shift { start: at(9), end: at(17) }
+const yesterday = Shift { start: at(9) - day, end: at(17) - day }
+const warning = "Budget's count began outside Ann's shift. Check its hours."
+
+// A story that's saved with 120 minutes, and its reporter.
+data Entry { title: Text, due: Minute, since: Minute?, name: Text, shift: Shift }
+
+fn file_of(entries: [Entry]) -> Text {
+  reporters = entries.map(entry => """
+    \{"name": "{entry.name}", "starts": "{moment_of(entry.shift.start)}",
+    "ends": "{moment_of(entry.shift.end)}"\}
+    """)
+
+  stories = entries.map(entry => {
+    count = entry.since.map(since => ", \"running_since\": \"{moment_of(since)}\"") else ""
+    """
+      \{"title": "{entry.title}", "deadline": "{moment_of(entry.due)}", "minutes": 120,
+      "editor": "Edna", "reporter": "{entry.name}"{count}\}
+      """
+  })
+
+  """
+    \{"editors": ["Edna"], "reporters": [{reporters.join(", ")}], "stories": [{stories.join(", ")}]\}
+    """
+}
+
+fn budget(since: Minute, shift: Shift) -> Text {
+  file_of([Entry { title: "Budget", due: at(13), since, name: "Ann", shift }])
+}
+
+fn quit_and_open(running: HostProcess) -> HostProcess {
+  running.type_text("q")
+  expect running.wait_for_exit(1s) == 0
+  again = start_command("", has_terminal: true)
+  press(again, "", "News desk")
+  again
+}
+
+test "a count that began outside the shift is pointed out, until it has new hours" with scenarios {
+  scenarios.run(main.main, autostart: false, () => {
+    set_clock(10h)
+    edited = budget(at(15, 30) - day, today)
+    first = start_on(edited)
+    expect shows(screen(first), "Budget 13:00 *1h Ann") and shows(screen(first), warning)
+    wait(2m)
+    expect shows(screen(first), warning)
+    press(first, "\t", "s change shift")
+    expect not shows(screen(first), "outside")
+
+    second = quit_and_open(first)
+    expect board_file() == edited and shows(screen(second), warning)
+    press(second, "h30m\r", "*30m")
+    expect not shows(screen(quit_and_open(second)), "outside")
+  })
+}
+
+test "a count may begin at the start of a shift, or in one that's over" with scenarios {
+  scenarios.run(main.main, autostart: false, () => {
+    set_clock(10h)
+    (file, hours, warns) = each(
+      (budget(at(15, 30) - day, yesterday), "30m", false),
+      (budget(at(9), today), "*1h", false),
+      (budget(at(8, 59), today), "*1h", true),
+    )
+
+    shown = screen(start_on(file))
+    expect shows(shown, "Budget 13:00 {hours} Ann") and shows(shown, warning) == warns
+  })
+}
