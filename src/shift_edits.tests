@@ -77,3 +77,54 @@ test "a count may begin at the start of a shift, or in one that's over" with sce
     expect shows(shown, "Budget 13:00 {hours} Ann") and shows(shown, warning) == warns
   })
 }
+
+// When a count began, in minutes from the start of an eight-hour shift.
+table Beginning | offset: Int? | is_outside: Bool {
+  never         | none         | false
+  day_before    | -day         | true
+  just_before   | -1           | true
+  first_minute  | 0            | false
+  last_minute   | 479          | false
+  at_the_end    | 480          | true
+  day_after     | day          | true
+}
+
+type Choice = Int where -1 <= it <= 1
+data Drawn { beginning: Beginning, shift_day: Choice, due_hour: Choice }
+type Desk = List<Drawn> where it.size <= 4
+
+test "the board names the first count that began outside its shift, and counts the rest" (
+  desk: Desk,
+) with scenarios {
+  var entries = List<Entry>(), outside = List<Entry>()
+  for number, drawn in desk {
+    start = at(9) + drawn.shift_day * day
+    entry = Entry {
+      title: "S{9 - number}",  // So the table doesn't break a tie in the file's order.
+      due: at(13 + drawn.due_hour),
+      since: drawn.beginning.offset.map(offset => start + offset),
+      name: "R{number}",
+      shift: Shift { start, end: start + 480 },
+    }
+
+    entries.push(entry)
+    if drawn.beginning.is_outside { outside.push(entry) }
+  }
+
+  var expected = List<Text>()
+  if outside.min_by(entry => (entry.due, entry.title)) is some(first) {
+    more: Text = if outside.size > 1 { " Likewise for {outside.size - 1} more." } else { "" }
+    expected.push(
+      "{first.title}'s count began outside {first.name}'s shift. Check its hours.{more}"
+    )
+  }
+
+  scenarios.run(main.main, autostart: false, () => {
+    set_clock(10h)
+    running = start_on(file_of(entries))
+    said = screen(running).lines().filter(line => line.contains("outside"))
+    expect said.map(line => "{line.trim()}") == expected
+    _ = quit_and_open(running)
+    expect board_file() == file_of(entries)
+  })
+}
