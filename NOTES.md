@@ -103,6 +103,10 @@
   Standard error names any copy that's made as the board closes, or that no key has dismissed.
 - A save that fails after making its copy uses the same one at the next try, and names it again when
   it succeeds.
+- If a board opens with a story whose saved count began outside its reporter's shift, the screen says
+  so until the next key. It names the first in the table, and adds "Likewise for 2 more." if there are
+  others. Only minutes within the shift count. The warning is given at each start until the board
+  saves a change to anything, since that moves the count's beginning into the shift, or drops it.
 - A board.json that can't be read, or that breaks a rule, is left alone, and the program exits with 1.
   That includes a running story with no reporter, or two for one reporter.
 - A save that fails is shown and tried again. If it still fails at the end, the board is printed.

@@ -123,7 +123,7 @@ fn run(folder: Path) -> ui.Ending {
     fail Failure { message: "can't open the board: {e}" }
   }
 
-  (opened, desk) = store.open(folder) catch e {
+  (opened, loaded) = store.open(folder) catch e {
     fail Failure {
       message: match e {
         io.Error(problem) => "can't read the board: {problem}"
@@ -133,10 +133,11 @@ fn run(folder: Path) -> ui.Ending {
   }
 
   var state = State {
-    app: App(desk, WallClock { zone: local, now: current_minute() }),
+    app: App(loaded.desk, WallClock { zone: local, now: current_minute() }),
     store: opened,
   }
 
+  state.app.warn_of_counts(loaded.doubtful)
   ending = run_on_screen(edit state) catch e {
     save_or_print(edit state)
     fail Failure { message: "can't use the terminal: {e}" }

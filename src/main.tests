@@ -39,8 +39,8 @@ test "it says so if there's no terminal" {
 }
 
 fn saved_editors() -> List<Text> {
-  (_, desk) = store.open("desk")
-  desk.editors.by_id.values.map(editor => editor.name)
+  (_, loaded) = store.open("desk")
+  loaded.desk.editors.by_id.values.map(editor => editor.name)
 }
 
 test "the board is there again after quitting, after Ctrl-C and after a signal" {

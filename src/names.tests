@@ -58,11 +58,11 @@ test "a saved board with names that look alike or blank opens, and is saved as i
     .join(", ")
 
   file = "\{\"editors\": [{editors}], \"reporters\": [{reporters}], \"stories\": [{stories}]\}"
-  var desk = Driver(saved.decode(file.bytes))
+  var desk = Driver(saved.decode(file.bytes).desk)
   expect shows(desk.press("b"), "12:15")
   expect shows(desk.press("RANN LEE\r9-17\r"), "someone already has that name")
 
-  again = saved.decode(saved.encode(desk.state.desk).bytes)
+  again = saved.decode(saved.encode(desk.state.desk).bytes).desk
   expect again.reporters.by_id.values.map(reporter => reporter.name) == people
   expect again.editors.by_id.values.map(editor => editor.name) == people
   expect again.stories.values.map(story => story.brief.title) == people

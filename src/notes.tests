@@ -40,7 +40,7 @@ fn edit_notes(running: HostProcess, bytes: [u8]?) -> Text {
 
 fn saved_notes() -> Text {
   file = read_file("desk/board.json") else panic("board.json is missing")
-  saved.decode(file.bytes).stories.values[0].brief.notes
+  saved.decode(file.bytes).desk.stories.values[0].brief.notes
 }
 
 test "notes that come back the same are pointed out until the next key" with scenarios {

@@ -104,7 +104,7 @@ test "every picker lists whole names first, in their own order, and then the oth
 
 test "a blank name in a saved board isn't listed first when only spaces are typed" {
   var desk =
-    Driver(saved.decode(saved.encode(sample.budget_desk()).replace("Bo", "\u{200b}").bytes))
+    Driver(saved.decode(saved.encode(sample.budget_desk()).replace("Bo", "\u{200b}").bytes).desk)
   _ = desk.press("l{each("", " ", "   ")}")
   expect desk.listed() == ["Ann", "\u{200b}"]
 }

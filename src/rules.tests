@@ -304,7 +304,8 @@ fn as_listed(desk: Board) -> List<(Brief, Shift?, Text, Text?)> {
 }
 
 fn check_saving(desk: Board) {
-  again = saved.decode(saved.encode(desk).bytes)
+  saved.Loaded { desk: again, doubtful } = saved.decode(saved.encode(desk).bytes)
+  expect doubtful.is_empty()
   expect as_listed(again) == as_listed(desk)
   expect again.reporters.by_id.values == desk.reporters.by_id.values
   expect again.editors.by_id.values == desk.editors.by_id.values

@@ -26,6 +26,13 @@ SavedBoard is Json { is_saved = true }
 
 pub data Damaged { reason: Text }
 
+pub data Loaded {
+  desk: Board,
+  // The stories whose saved count began outside their reporter's shift. The board never saves one
+  // so, and can't tell how long it ran.
+  doubtful: Set<Id<Story>> = Set(),
+}
+
 pub fn encode(desk: Board) -> Text {
   editors = desk.editors.by_id.values.map(editor => editor.name)
   reporters = desk.reporters.by_id.values.map(reporter => SavedReporter {
@@ -49,7 +56,7 @@ pub fn encode(desk: Board) -> Text {
 }
 
 // The board is built by its own methods, so a file can't give it a story that names a stranger.
-pub fn decode(bytes: [u8]) -> Board {
+pub fn decode(bytes: [u8]) -> Loaded {
   saved = json.decode_saved<SavedBoard>(bytes) catch e { fail Damaged { reason: "{e}" } }
   var desk = Board.new()
   for name in saved.editors {
@@ -59,15 +66,16 @@ pub fn decode(bytes: [u8]) -> Board {
   }
 
   for reporter in saved.reporters { add_reporter(edit desk, reporter) }
-  var at_work = Set<Id<Reporter>>()
+  var at_work = Set<Id<Reporter>>(), doubtful = Set<Id<Story>>()
   for story in saved.stories {
     id = add_story(edit desk, story)
     if story.running_since is some(since) {
-      resume(edit desk, id, read_minute(since), edit at_work)
+      began_in_shift = resume(edit desk, id, read_minute(since), edit at_work)
+      if not began_in_shift { doubtful.add(id) }
     }
   }
 
-  desk
+  Loaded { desk, doubtful }
 }
 
 fn add_reporter(edit desk: Board, saved: SavedReporter) {
@@ -103,7 +111,8 @@ fn add_story(edit desk: Board, saved: SavedStory) -> Id<Story> {
   story
 }
 
-fn resume(edit desk: Board, id: Id<Story>, since: Minute, edit at_work: Set<Id<Reporter>>) {
+// Returns whether the count began within the reporter's shift.
+fn resume(edit desk: Board, id: Id<Story>, since: Minute, edit at_work: Set<Id<Reporter>>) -> Bool {
   story = desk.stories.at(id)
   holder = story.reporter
     else fail Damaged { reason: "{story.brief.title} is running, but has no reporter" }
@@ -118,6 +127,7 @@ fn resume(edit desk: Board, id: Id<Story>, since: Minute, edit at_work: Set<Id<R
   // A file that was edited by hand may give a time outside the shift, where no minutes count.
   start = max(since, reporter.shift.start)
   if reporter.shift.includes(start) { desk.start(id, start) }
+  reporter.shift.includes(since)
 }
 
 fn read_minute(moment: Moment) -> Minute {

@@ -12,7 +12,7 @@ test "a board reads back, with its notes and a reporter who has fallen behind" {
 
   desk.unassign(sample.story(desk, "School strike"), at(10))
 
-  again = decode(encode(desk).bytes)
+  again = decode(encode(desk).bytes).desk
   expect again.stories.values == desk.stories.values
   expect again.reporters.by_id.values == desk.reporters.by_id.values
   expect again.editors.by_id.values == desk.editors.by_id.values
@@ -22,7 +22,7 @@ test "any story reads back" (brief: Brief, name: Name, shift: Shift) {
   var desk = Board.new()
   story = desk.add_story(brief, desk.add_editor(Editor { name }))
   desk.restore_reporter(story, desk.add_reporter(Reporter { name, shift }))
-  expect decode(encode(desk).bytes).stories.values == desk.stories.values
+  expect decode(encode(desk).bytes).desk.stories.values == desk.stories.values
 }
 
 fn problem_after(before: Str, after: Str) -> Text {
@@ -47,7 +47,7 @@ test "a file that breaks a rule is refused, with the reason" {
 }
 
 fn fire_after(before: Str, after: Str) -> Brief {
-  decode(encode(sample.desk()).replace(before, after).bytes).stories.values[0].brief
+  decode(encode(sample.desk()).replace(before, after).bytes).desk.stories.values[0].brief
 }
 
 test "a story has run out only while it's saved with one minute" {
@@ -67,7 +67,7 @@ test "running stories read back" {
   desk.start(sample.story(desk, "Harbor fire"), at(9))
   desk.start(sample.story(desk, "Council budget"), at(10, 30))
   desk.start(sample.story(desk, "School strike"), at(12, 59))
-  expect decode(encode(desk).bytes).stories.values == desk.stories.values
+  expect decode(encode(desk).bytes).desk.stories.values == desk.stories.values
 }
 
 fn running_since(time: Str) -> Text { "\"running_since\": \"2027-01-07T{time}:00Z\"" }
@@ -85,6 +85,6 @@ test "minutes outside the shift don't count, whenever a file says that a story w
     each(("07:00", at(9, 10), (50, true)), ("13:00", at(13, 10), (60, false)))
   file = encode(sample.desk())
     .replace(`"reporter": "Bo"`, "\"reporter\": \"Bo\", {running_since(since)}")
-  strike = decode(file.bytes).stories.values[3]
+  strike = decode(file.bytes).desk.stories.values[3]
   expect (strike.work_left(now), strike.is_running(now)) == expected
 }

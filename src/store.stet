@@ -3,7 +3,7 @@ import file_changes { Snapshot }
 import io
 import sha256 { sha256 }
 import ./board { Board }
-import ./saved
+import ./saved { Loaded }
 
 type Digest = [u8; 32]
 
@@ -25,15 +25,15 @@ pub fn lock(folder: Path) -> io.Lock {
   io.lock("{folder}/", 0s)
 }
 
-pub fn open(folder: Path) -> (Store, Board) {
-  (desk, own) = load(folder)
-  (Store { folder, contents: saved.encode(desk), own }, desk)
+pub fn open(folder: Path) -> (Store, Loaded) {
+  (loaded, own) = load(folder)
+  (Store { folder, contents: saved.encode(loaded.desk), own }, loaded)
 }
 
 // Returns the board, and the digest of its file if it has one.
-fn load(folder: Path) -> (Board, List<Digest>) {
+fn load(folder: Path) -> (Loaded, List<Digest>) {
   bytes = io.read("{folder}/board.json") catch io.Error { reason: :missing, .. } {
-    return (Board.new(), [])
+    return (Loaded { desk: Board.new() }, [])
   }
 
   (saved.decode(bytes), [sha256(bytes)])

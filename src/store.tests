@@ -25,7 +25,7 @@ test "a change that's undone after its save failed is undone in the file too" {
   Fs.failing_changes = []
 
   kept.save(sample.desk(), edit copies)
-  expect open("desk").1.stories.size() == 4
+  expect open("desk").1.desk.stories.size() == 4
   expect copies.is_empty() and other_files().is_empty()
 }
 
@@ -49,7 +49,7 @@ test "whichever call fails, an edit is never lost, and the next try leaves one c
 
   kept.save(sample.desk(), edit copies)
   expect other_files() == [edited] and copies == ["board-copy-1.json"]
-  expect open("desk").1.stories.size() == 4
+  expect open("desk").1.desk.stories.size() == 4
 }
 
 test "an edit survives a power cut at any point in the save" {

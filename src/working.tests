@@ -18,7 +18,7 @@ fn newsroom() -> Driver {
 // Quits, and opens what was saved in the same minute.
 fn Driver.restart(edit self) {
   now = @now
-  self = Driver(saved.decode(saved.encode(@state.desk).bytes))
+  self = Driver(saved.decode(saved.encode(@state.desk).bytes).desk)
   @now = now
 }
 
