@@ -1,11 +1,7 @@
 # Notes
 
 ## Open questions about the spec
-- Should `z` give a story back to a reporter who has no time for it? The ticket says that it comes
-  back with its reporter, but rule 3 forbids that, so it comes back with none. That's so even if they
-  were already behind when it was cut a moment ago, and whenever its deadline has passed.
-- Who should have a story that's put back after its reporter has left, or its editor was removed?
-  Rules 1 and 2 forbid naming them. So it comes back with no reporter, and `z` asks for an editor.
+None.
 
 ## Rules that must always hold
 1. Every story has exactly one editor, who is on the desk, and at most one reporter.
@@ -62,7 +58,8 @@
 - After a cut, the screen names the story until the next key, and offers `z` unless a proposal is
   open.
 - A story that's put back has its reporter only if they're on the desk and could be assigned it at
-  that minute. Otherwise it has none, and the screen says why until the next key.
+  that minute. Otherwise it has none, and the screen says why until the next key. That's so even for
+  `x` and then `z` at once, if they were already behind or its deadline has passed.
 - If its editor has been removed, `z` asks who edits it, or says to add an editor if there's none. It's
   still remembered until one is picked. Someone who's added again under the same name is a new person.
 - In a proposal, a reporter's `*` is for a story of their own, and not one that they would receive.

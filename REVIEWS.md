@@ -50,13 +50,13 @@ pastes, with resizing. A clock that's set back was tried in a test.
 None found.
 
 ### Left for the owner
-Each of these was seen, and README.md or NOTES.md says that it's so.
+Each of these was seen. The owner has since decided them all, and NOTES.md has the rules that hold
+today.
 - **`x` and then `z` at once can take a story from its reporter, even one that was `on time`.** Ann
   has Budget (2h, due five minutes ago) and Profile (3h, due in six hours, `on time`). Cut Profile,
   and press `z`: "Put Profile back with no reporter, since Ann would be 2h short." It's Budget that's
   short, and `a` won't give Profile back to her until that's dealt with. The ticket has a story come
-  back with its reporter, but rule 3 forbids it. Should `z` be an exception? This is the first open
-  question in NOTES.md.
+  back with its reporter, but rule 3 forbids it. Should `z` be an exception?
 - **Editing a shift by hand can restart yesterday's story, and lose the minutes that were counted.**
   A 2h story ran for the last 90 minutes of yesterday's shift, so the board shows `30m`, paused. With
   the shift in board.json changed to one that began an hour ago, it shows `*1h`, with no message.
@@ -75,7 +75,7 @@ notes with every Unicode character; terminal replies and unusual keys; 48 runs o
 once and one by one; titles and names such as "Proposal" and "Editors"; similar names in the picker;
 midnight and both changes of the clocks with a story running; and departures built to be slow.
 
-### Bug
+### Bug, since fixed
 1. **Closing the terminal loses the whole board if board.json was damaged, or its folder removed,
    since the last change.** In an empty folder, add the editor Edna and the story Fire. From another
    shell, run `: > desk/board.json`, as a slip like `jq . desk/board.json > desk/board.json` would.
@@ -90,7 +90,7 @@ midnight and both changes of the clocks with a story running; and departures bui
      the work. With only board.json removed, a closed terminal writes it again, as it should.
 
 ### Left for the owner
-Each of these was seen.
+Each of these was seen. The first two have since been fixed.
 - **Quitting after board.json was replaced by an older valid board drops the newer work, with no
   message.** Open board.json in a text editor, add the story Fire on the board, save the editor's old
   text, and press `q`. It exits with 0, and Fire is in no file. NOTES.md says that such a file is left
