@@ -11,7 +11,7 @@ import time
 
 
 class Board:
-    def __init__(self, **settings):
+    def __init__(self, showing="News desk", **settings):
         self.keyboard, terminal = pty.openpty()
         fcntl.ioctl(terminal, termios.TIOCSWINSZ, struct.pack("4H", 24, 100, 0, 0))
         inherited = {k: v for k, v in os.environ.items() if k not in ("VISUAL", "EDITOR")}
@@ -24,7 +24,7 @@ class Board:
             preexec_fn=lambda: fcntl.ioctl(0, termios.TIOCSCTTY, 0),
         )
         os.close(terminal)
-        self.press("", "News desk")
+        self.press("", showing)
 
     def press(self, keys, expected):
         """Types the keys, and waits for the program to draw the text."""
