@@ -1,5 +1,7 @@
 // Closes the board after something has happened to its file.
 import io
+import sim
+import unix
 import server/scenarios {
   HostProcess, main_host, read_file_bytes, remove_file, set_disk_fault, start_command, wait,
   write_file,
@@ -169,6 +171,32 @@ test "however it closes, the next start has its work, and any other version is k
     expect kept_files() == kept
     shown = next_start()
     expect titles.all(title => shown.contains(title))
+  })
+}
+
+test "a signal at any point in the save that follows q waits for it" with scenarios {
+  scenarios.run(main.main, autostart: false, () => {
+    running = open_budget()
+    write_file("desk/board.json", "")
+    (signal, code) = each((unix.SignalKind.hup, 129), (:term, 143))
+    operation = each(1..=60)
+    (_, signaled) = sim.pause_at_file_operation(
+      operation,
+      1m,
+      () => {
+        running.type_text("q")
+        wait(1s)
+      },
+      _ => {
+        running.signal(signal)
+        true
+      },
+    )
+
+    if operation == 60 { expect signaled is none }  // So no operation was left out.
+    expect running.wait_for_exit(1s) == if signaled is none { 0 } else { code }
+    expect board_file().contains("Budget") and copies() == [("board-copy-1.json", "")]
+    expect output_of(running).contains("deskboard: {notice_for(1)}")
   })
 }
 
