@@ -110,6 +110,8 @@ None.
 - However the board closes, it saves if board.json is missing or isn't what it last read or wrote,
   even with no changes of its own. If the folder has gone, closing makes it again, though no other
   save does. If that save succeeds, the exit is as for any other close.
+- A signal that arrives during that last save waits up to five seconds for it, and then ends the
+  program.
 - If the folder is a link to one that has gone, that isn't made again, so the save fails.
 - Whenever the user's editor succeeds and the notes are the same, the screen says so until the next
   key, in case the editor didn't wait.

@@ -4,6 +4,7 @@
 import cli
 import io
 import screen_io { ScreenIo }
+import sockets
 import system
 import terminal
 import zone
@@ -113,6 +114,15 @@ fn save_or_print(edit state: State) {
   }
 }
 
+// The screen no longer catches signals, so without this one could cut the last save short.
+fn close(edit state: State) {
+  (_, received) = sockets.until_signal([:term, :int, :hup, :quit], time_to_stop, () => {
+    as_cleanup(() => save_or_print(edit state))
+  })
+
+  if received is some(signal) { Signals.exit_with_signal(signal) }
+}
+
 fn run(folder: Path) -> ui.Ending {
   local = zone.local(system.time_zone()) catch e { fail Failure { message: "{e}" } }
   _lock = store.lock(folder) catch e {
@@ -139,11 +149,11 @@ fn run(folder: Path) -> ui.Ending {
 
   state.app.warn_of_counts(loaded.doubtful)
   ending = run_on_screen(edit state) catch e {
-    save_or_print(edit state)
+    close(edit state)
     fail Failure { message: "can't use the terminal: {e}" }
   }
 
-  save_or_print(edit state)
+  close(edit state)
   ending
 }
 
