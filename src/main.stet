@@ -114,7 +114,8 @@ fn save_or_print(edit state: State) {
   }
 }
 
-// The screen no longer catches signals, so without this one could cut the last save short.
+// Once the screen has been left nothing else catches signals, and one could cut the last save
+// short.
 fn close(edit state: State) {
   (_, received) = sockets.until_signal([:term, :int, :hup, :quit], time_to_stop, () => {
     as_cleanup(() => save_or_print(edit state))

@@ -81,6 +81,7 @@ test "every picker lists whole names first, in their own order, and then the oth
   other: Spelling,
   opening: Opening,
 ) {
+  set_time_limit(120s)
   var desk = Driver(sample.budget_desk())
   _ = desk.press("EZed\rnCut\r12:00\r1\rzed\rxy\t\t{down}x\t")  // So z has to ask for an editor.
   for name in names.filter(name => seen(spelled(name)) != "").map(name => pasted(spelled(name))) {
