@@ -1,15 +1,16 @@
 // Closes the board after something has happened to its file.
 import io
-import sim
 import unix
 import server/scenarios {
-  HostProcess, main_host, read_file_bytes, remove_file, set_disk_fault, start_command, wait,
-  write_file,
+  HostProcess, main_host, read_file_bytes, remove_file, set_disk_fault, wait, write_file,
 }
 import ./main
 import ./sample
 import ./saved
-import ./scenes { board_file, copies, notice_for, output_of, press, screen, set_clock, start_on }
+import ./scenes {
+  Ending, KeptFile, board_file, copies, end, has_folder, notice_for, numbered_copy, output_of,
+  pause_save, press, screen, set_clock, start_board, start_on,
+}
 
 // This has odd spacing, so it isn't how the board would write it.
 fn budget_file() -> Text { saved.encode(sample.budget_desk()).replace(": ", " :  ") }
@@ -28,12 +29,6 @@ fn remove_folder() {
   main_host().run_function(() => io.remove_tree("desk") catch e { panic("{e}") })
 }
 
-fn next_start() -> Text {
-  running = start_command("", has_terminal: true)
-  press(running, "", "News desk")
-  screen(running)
-}
-
 // A closed terminal sends SIGHUP. test/closing.py closes a real one.
 test "a hangup saves a board whose file was emptied, or whose folder was removed" with scenarios {
   scenarios.run(main.main, autostart: false, () => {
@@ -41,12 +36,11 @@ test "a hangup saves a board whose file was emptied, or whose folder was removed
     add_fire(running)
     is_emptied = each(true, false)
     if is_emptied { write_file("desk/board.json", "") } else { remove_folder() }
-    running.signal(:hup)
-    expect running.wait_for_exit(1s) == 129
+    end(running, :hangup)
 
-    shown = next_start()
+    shown = screen(start_board())
     expect shown.contains("Budget") and shown.contains("Fire")
-    expect copies() == if is_emptied { [("board-copy-1.json", "")] } else { [] }
+    expect copies() == if is_emptied { [numbered_copy(1, "")] } else { [] }
   })
 }
 
@@ -56,26 +50,23 @@ test "closing saves over an older or a damaged file, and names its copy" with sc
     add_fire(running)
     other = if each(true, false) { budget_file() } else { `{"editors": [` }
     write_file("desk/board.json", other)
-    is_quit = each(true, false)
-    if is_quit { running.type_text("q") } else { running.signal(:term) }
-    expect running.wait_for_exit(1s) == if is_quit { 0 } else { 143 }
+    end(running, each(Ending.quit, :terminate))
     expect output_of(running).contains("deskboard: {notice_for(1)}")
     expect not output_of(running).contains(`"stories"`)
 
-    shown = next_start()
+    shown = screen(start_board())
     expect shown.contains("Budget") and shown.contains("Fire")
-    expect copies() == [("board-copy-1.json", other)]
+    expect copies() == [numbered_copy(1, other)]
   })
 }
 
 test "closing leaves an untouched file alone, and prints a board that it can't save"
     with scenarios {
   scenarios.run(main.main, autostart: false, () => {
-    first = open_budget()
-    first.type_text("q")
-    expect first.wait_for_exit(1s) == 0 and board_file() == budget_file() and copies().is_empty()
+    end(open_budget(), :quit)
+    expect board_file() == budget_file() and copies().is_empty()
 
-    second = start_command("", has_terminal: true)
+    second = start_board()
     press(second, "", "Budget")
     write_file("desk/board.json", "")
     set_disk_fault(:error)
@@ -83,28 +74,6 @@ test "closing leaves an untouched file alone, and prints a board that it can't s
     expect second.wait_for_exit(1s) == 1 and output_of(second).contains(`"title": "Budget"`)
     expect board_file() == ""
   })
-}
-
-table Ending  | exit_code: Int {
-  quit        | 0
-  ctrl_c      | 130
-  hangup      | 129
-  interrupt   | 130
-  quit_signal | 131
-  terminate   | 143
-}
-
-fn end(running: HostProcess, ending: Ending) {
-  match ending {
-    :quit => running.type_text("q")
-    :ctrl_c => running.type_text("\x03")
-    :hangup => running.signal(:hup)
-    :interrupt => running.signal(:int)
-    :quit_signal => running.signal(:quit)
-    :terminate => running.signal(:term)
-  }
-
-  expect running.wait_for_exit(1s) == ending.exit_code
 }
 
 type Event =
@@ -119,14 +88,6 @@ type Event =
 type Events = List<Event> where it.size <= 4
 
 fn file_bytes() -> List<u8>? { read_file_bytes("desk/board.json") }
-
-// Returns the name and bytes of each file beside board.json.
-fn kept_files() -> List<(Text, List<u8>)> {
-  main_host()
-    .run_function(() => io.list_names("desk") catch io.Error { reason: :missing, .. } { [] })
-    .filter(name => name != "board.json")
-    .map(name => (name, read_file_bytes("desk/{name}") else panic("{name} was just listed")))
-}
 
 test "however it closes, the next start has its work, and any other version is kept" (
   events: Events,
@@ -156,7 +117,8 @@ test "however it closes, the next start has its work, and any other version is k
       if file_bytes() != meddled and file_bytes() is some(written) { own.push(written) }
     }
 
-    (found, earlier) = (file_bytes(), kept_files())
+    found = file_bytes()
+    earlier: List<KeptFile> = if has_folder() { copies() } else { [] }
     end(running, ending)
     expect not output_of(running).contains(`"stories"`)
 
@@ -164,12 +126,12 @@ test "however it closes, the next start has its work, and any other version is k
     if found == own.last() {
       expect file_bytes() == found
     } else if found is some(bytes) {
-      kept.push(("board-copy-{earlier.size + 1}.json", bytes))
+      kept.push(numbered_copy(earlier.size + 1, bytes))
       expect output_of(running).contains("deskboard: {notice_for(kept.size)}")
     }
 
-    expect kept_files() == kept
-    shown = next_start()
+    expect copies() == kept
+    shown = screen(start_board())
     expect titles.all(title => shown.contains(title))
   })
 }
@@ -180,22 +142,10 @@ test "a signal at any point in the save that follows q waits for it" with scenar
     write_file("desk/board.json", "")
     (signal, code) = each((unix.SignalKind.hup, 129), (:term, 143))
     operation = each(1..=60)
-    (_, signaled) = sim.pause_at_file_operation(
-      operation,
-      1m,
-      () => {
-        running.type_text("q")
-        wait(1s)
-      },
-      _ => {
-        running.signal(signal)
-        true
-      },
-    )
-
-    if operation == 60 { expect signaled is none }  // So no operation was left out.
-    expect running.wait_for_exit(1s) == if signaled is none { 0 } else { code }
-    expect board_file().contains("Budget") and copies() == [("board-copy-1.json", "")]
+    is_in_save = pause_save(running, "q", operation, () => running.signal(signal))
+    if operation == 60 { expect not is_in_save }  // So no operation was left out.
+    expect running.wait_for_exit(1s) == if is_in_save { code } else { 0 }
+    expect board_file().contains("Budget") and copies() == [numbered_copy(1, "")]
     expect output_of(running).contains("deskboard: {notice_for(1)}")
   })
 }
@@ -205,7 +155,7 @@ test "two boards that close at once in a remade folder each leave their work" wi
   scenarios.run(main.main, autostart: false, () => {
     first = open_budget()
     remove_folder()
-    second = start_command("", has_terminal: true)
+    second = start_board()
     press(second, "EEli\r", "Eli")
     wait(1s)
 
@@ -215,7 +165,7 @@ test "two boards that close at once in a remade folder each leave their work" wi
       for running in [first, second] { expect running.wait_for_exit(1m) == 0 }
     })
 
-    files = copies().map(file => file.1) + [board_file()]
+    files = copies().map(file => file.bytes.utf8_lossy()) + [board_file()]
     expect files.any(file => file.contains("Budget")) and files.any(file => file.contains("Eli"))
   })
 }

@@ -1,11 +1,13 @@
 // Someone changes board.json while the board is open.
 import file_details
-import sim
 import server/scenarios {
-  HostProcess, main_host, read_file, remove_file, set_disk_fault, start_command, wait, write_file,
+  HostProcess, main_host, read_file, remove_file, set_disk_fault, wait, write_file,
 }
 import ./main
-import ./scenes { board_file, copies, council_vote, notice_for, output_of, press, screen, start_on }
+import ./scenes {
+  Ending, KeptFile, board_file, copies, council_vote, end, notice_for, numbered_copy, output_of,
+  pause_save, press, screen, start_board, start_on,
+}
 
 const with_hand = council_vote.replace(
   `"stories": [`,
@@ -20,9 +22,9 @@ fn bump_over(running: HostProcess, edited: Str, due: Str) {
   expect board_file().contains("T{due}") and not board_file().contains("Hand")
 
   added = copies().filter(file => not before.has(file))
-  expect added.map(file => file.1) == [edited] and copies().size == before.size + 1
+  expect added.map(file => file.bytes) == [copy edited.bytes] and copies().size == before.size + 1
   expect screen(running).contains("board.json was changed elsewhere")
-  expect screen(running).contains(added[0].0)
+  expect screen(running).contains(added[0].name)
 }
 
 test "each hand edit is kept under a new name, which is shown until the next key" with scenarios {
@@ -33,10 +35,10 @@ test "each hand edit is kept under a new name, which is shown until the next key
     expect not screen(first).contains("elsewhere") and copies().size == 1
 
     bump_over(first, `{ half`, "12:45")
-    first.type_text("q")
-    expect first.wait_for_exit(1s) == 0 and not output_of(first).contains("deskboard:")
+    end(first, :quit)
+    expect not output_of(first).contains("deskboard:")
 
-    second = start_command("", has_terminal: true)
+    second = start_board()
     press(second, "", "12:45")
     bump_over(second, "other text", "13:00")
     expect copies().size == 3
@@ -99,7 +101,7 @@ test "a hand edit is left alone until it can be copied" with scenarios {
     allow_new_files(true)
     wait(3s)
     expect screen(running).contains(notice_for(1)) and not screen(running).contains("Not saved")
-    expect copies() == [("board-copy-1.json", with_hand)] and board_file().contains("T12:15")
+    expect copies() == [numbered_copy(1, with_hand)] and board_file().contains("T12:15")
   })
 }
 
@@ -113,7 +115,7 @@ test "closing names the copy that it makes, and prints the board if it can't mak
     if can_copy {
       expect running.wait_for_exit(1s) == 0 and board_file().contains("T12:15")
       expect output_of(running).contains("deskboard: {notice_for(1)}")
-      expect copies() == [("board-copy-1.json", with_hand)]
+      expect copies() == [numbered_copy(1, with_hand)]
     } else {
       expect running.wait_for_exit(1s) == 1 and output_of(running).contains("T12:15")
       expect board_file() == with_hand and copies().is_empty()
@@ -121,31 +123,18 @@ test "closing names the copy that it makes, and prints the board if it can't mak
   })
 }
 
-// Bumps the story, and calls `meddle` before this file operation of the save, if there is one.
-fn bump_paused(running: HostProcess, operation: Int, meddle: concurrent fn()) -> Bool {
-  (_, meddled) = sim.pause_at_file_operation(
-    operation,
-    1m,
-    () => {
-      running.type_text("b")
-      wait(5s)
-    },
-    _ => {
-      meddle()
-      true
-    },
-  )
-
-  meddled is not none
-}
-
 test "an edit during a save is missed only in the instant before the rename" with scenarios {
   scenarios.run(main.main, autostart: false, () => {
     running = start_on(council_vote)
     var missed = List<Int>(), operation = 1
-    while bump_paused(running, operation, () => write_file("desk/board.json", "edit {operation}")) {
+    while pause_save(
+      running,
+      "b",
+      operation,
+      () => write_file("desk/board.json", "edit {operation}"),
+    ) {
       edited = "edit {operation}"
-      if board_file() != edited and not copies().any(file => file.1 == edited) {
+      if board_file() != edited and not copies().any(file => file.bytes == edited.bytes) {
         missed.push(operation)
       }
 
@@ -164,12 +153,12 @@ test "a signal at any point in a save leaves the bump, and one copy that it name
     running = start_on(council_vote)
     write_file("desk/board.json", with_hand)
     operation = each(1..=60)
-    is_in_save = bump_paused(running, operation, () => running.signal(:term))
+    is_in_save = pause_save(running, "b", operation, () => running.signal(:term))
     if operation == 60 { expect not is_in_save }  // So no operation was left out.
     if not is_in_save { running.signal(:term) }
 
     expect running.wait_for_exit(10s) is not none and board_file().contains("T12:15")
-    expect copies() == [("board-copy-1.json", with_hand)]
+    expect copies() == [numbered_copy(1, with_hand)]
     expect output_of(running).contains("deskboard: {notice_for(1)}")
   })
 }
@@ -185,24 +174,23 @@ type Meddling = edit_by_hand(Version) | remove | leave_alone
 type Key = bump | bump_back | no_key
 data Step { meddling: Meddling, is_read_only: Bool, key: Key }
 type Steps = List<Step> where 1 <= it.size <= 8
-type Ending = quit | interrupt | terminate
 
 // What the desk knows of the folder.
-data Watch { own: Text, file: Text?, copies: List<(Text, Text)> = [] }
+data Watch { own: Text, file: Text?, copies: List<KeptFile> = [] }
 
 // A file is copied just when the board replaces it and it wasn't the board's own. The copy's name
 // is then in `said`, and earlier copies stay as they are.
 fn Watch.check(edit self, said: Str) {
   (file, found) = (read_file("desk/board.json"), copies())
-  var lost = List<Text>()
+  var lost = List<List<u8>>()
   if file != @file {
-    if @file is some(replaced) and replaced != @own { lost.push(replaced) }
+    if @file is some(replaced) and replaced != @own { lost.push(replaced.bytes) }
     @own = board_file()
   }
 
   added = found.filter(each => not @copies.has(each))
-  expect added.map(each => each.1) == lost and found.size == @copies.size + lost.size
-  expect added.all(each => said.contains(each.0))
+  expect added.map(each => each.bytes) == lost and found.size == @copies.size + lost.size
+  expect added.all(each => said.contains(each.name))
   (@file, @copies) = (file, found)
 }
 
@@ -234,13 +222,7 @@ test "the board keeps and names just the files that it replaces and that weren't
 
     allow_new_files(true)
     earlier = output_of(running).size
-    match ending {
-      :quit => running.type_text("q")
-      :interrupt => running.type_text("\x03")
-      :terminate => running.signal(:term)
-    }
-
-    expect running.wait_for_exit(1s) is not none
+    end(running, ending)
     watch.check(output_of(running)[earlier..])
   })
 }

@@ -1,12 +1,11 @@
 // Cuts stories and puts them back from the keyboard.
-import server/scenarios { HostProcess, main_host, move_clock, start_command, wait }
+import server/scenarios { HostProcess, wait }
 import ./board { Board }
 import ./driver { Driver, down, escape, shows }
 import ./main
-import ./sample { at }
+import ./sample
 import ./saved
-import ./scenes { press, screen, start_on }
-import ./times
+import ./scenes { kill, press, restart, screen, set_clock, start_board, start_on }
 
 const nothing_cut = "Refused: there's no story to put back."
 
@@ -149,7 +148,7 @@ test "with no editors left, z says to add one, and the story is still remembered
 }
 
 fn start_newsroom() -> HostProcess {
-  move_clock(times.moment_of(at(10)) - main_host().run_function(() => Clock.now()))
+  set_clock(10h)
   start_on(saved.encode(newsroom().state.desk))
 }
 
@@ -159,10 +158,9 @@ test "a story that's put back is saved at once" with scenarios {
     press(first, "x", "Cut or filed?")
     press(first, "yz", "Notes: Call the mayor.")
     wait(1s)
-    first.signal(:kill)
-    _ = first.wait_for_exit(1s)
+    kill(first)
 
-    second = start_command("", has_terminal: true)
+    second = start_board()
     press(second, "", "Notes: Call the mayor.")
     expect shows(screen(second), "Budget 13:00 2h Ann Edna on time")
   })
@@ -174,10 +172,9 @@ test "a cut is forgotten when the board closes" with scenarios {
     first.type_text("xyxyxy\t\tz")
     wait(1s)
     expect shows(screen(first), "Courts 17:00 1h Bo Edna on time")
-    first.type_text("xyq")
-    expect first.wait_for_exit(1s) == 0
+    first.type_text("xy")
 
-    second = start_command("", has_terminal: true)
+    second = restart(first)
     press(second, "z", nothing_cut)
     expect shows(screen(second), "Edna 0")
   })

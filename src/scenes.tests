@@ -1,8 +1,10 @@
 // These tests run whole copies of the program on a simulated machine.
 import io
+import sim
 import extra/tui
 import server/scenarios {
-  HostProcess, becomes_true, main_host, move_clock, read_file, start_command, wait, write_file,
+  HostProcess, becomes_true, main_host, move_clock, read_file, read_file_bytes, start_command, wait,
+  write_file,
 }
 import ./main
 import ./sample { at }
@@ -28,11 +30,69 @@ pub const council_vote = `{"editors": ["Edna"], "reporters": [{"name": "Ann Lee"
   + `{"title": "Council vote", "deadline": "2027-03-01T12:00:00Z", "minutes": 60, `
   + `"editor": "Edna", "reporter": "Ann Lee", "notes": "old"}]}`
 
-pub fn start_on(contents: Str) -> HostProcess {
-  write_file("desk/board.json", contents)
+// Starts the board on whatever is in its folder.
+pub fn start_board() -> HostProcess {
   running = start_command("", has_terminal: true)
   press(running, "", "News desk")
   running
+}
+
+pub fn start_on(contents: Str) -> HostProcess {
+  write_file("desk/board.json", contents)
+  start_board()
+}
+
+pub table Ending | exit_code: Int {
+  quit           | 0
+  ctrl_c         | 130
+  hangup         | 129
+  interrupt      | 130
+  quit_signal    | 131
+  terminate      | 143
+}
+
+// Closes the board, and expects the usual exit code.
+pub fn end(running: HostProcess, ending: Ending) {
+  match ending {
+    :quit => running.type_text("q")
+    :ctrl_c => running.type_text("\x03")
+    :hangup => running.signal(:hup)
+    :interrupt => running.signal(:int)
+    :quit_signal => running.signal(:quit)
+    :terminate => running.signal(:term)
+  }
+
+  expect running.wait_for_exit(1s) == ending.exit_code
+}
+
+pub fn restart(running: HostProcess) -> HostProcess {
+  end(running, :quit)
+  start_board()
+}
+
+// Stops the board with no chance to save.
+pub fn kill(running: HostProcess) {
+  running.signal(:kill)
+  _ = running.wait_for_exit(1s)
+}
+
+// Types a key that causes a save, and calls `meddle` before this file operation of it. Returns
+// false if the save has fewer operations.
+pub fn pause_save(running: HostProcess, key: Str, operation: Int, meddle: concurrent fn()) -> Bool {
+  (_, meddled) = sim.pause_at_file_operation(
+    operation,
+    1m,
+    () => {
+      running.type_text(key)
+      wait(5s)
+    },
+    _ => {
+      meddle()
+      true
+    },
+  )
+
+  meddled is not none
 }
 
 // Sets the scene's clock to this long after 7 January began.
@@ -44,12 +104,25 @@ pub fn board_file() -> Text {
   read_file("desk/board.json") else panic("board.json is missing")
 }
 
-// Returns the name and contents of each other file in the board's folder.
-pub fn copies() -> List<(Text, Text)> {
+pub fn has_folder() -> Bool {
+  main_host().run_function(() => io.exists("desk") catch e { panic("{e}") })
+}
+
+pub data KeptFile { name: Text, bytes: List<u8> }
+
+// Returns each file in the board's folder but board.json.
+pub fn copies() -> List<KeptFile> {
   main_host()
     .run_function(() => io.list_names("desk") catch _ { panic("desk can't be listed") })
     .filter(name => name != "board.json")
-    .map(name => (name, read_file("desk/{name}") else panic("{name} isn't text")))
+    .map(name => KeptFile {
+      name,
+      bytes: read_file_bytes("desk/{name}") else panic("{name} was just listed"),
+    })
+}
+
+pub fn numbered_copy(number: Int, bytes: [u8]) -> KeptFile {
+  KeptFile { name: "board-copy-{number}.json", bytes }
 }
 
 pub fn notice_for(number: Int) -> Text {
@@ -65,18 +138,16 @@ test "a second copy is kept out, and a killed one has lost nothing" with scenari
     expect second.wait_for_exit(1s) == 1
     expect "{second.stderr()}{second.terminal_output()}".contains("already open")
 
-    first.signal(:kill)
-    _ = first.wait_for_exit(1s)
+    kill(first)
     press(start_command("city", has_terminal: true), "", "Edna")
   })
 }
 
 test "whatever fails during a save, the board is the old one or the new one" with scenarios {
   scenarios.run(main.main, autostart: false, () => {
-    first = start_command("", has_terminal: true)
+    first = start_board()
     press(first, "EEdna\r", "Edna")
-    first.type_text("q")
-    expect first.wait_for_exit(1s) == 0
+    end(first, :quit)
 
     code = simulate(() => {
       second = start_command("", has_terminal: true)
@@ -87,7 +158,7 @@ test "whatever fails during a save, the board is the old one or the new one" wit
       ended
     })
 
-    third = start_command("", has_terminal: true)
+    third = start_board()
     press(third, "", "Edna")
     expect code != 0 or screen(third).contains("Eli")
   })
@@ -96,7 +167,7 @@ test "whatever fails during a save, the board is the old one or the new one" wit
 // The scene's clock starts just after 09:00, so Ann has exactly the hour that the story needs.
 test "the board keeps time while it's open, and judges a reassignment by it" with scenarios {
   scenarios.run(main.main, autostart: false, () => {
-    running = start_command("", has_terminal: true)
+    running = start_board()
     press(running, "EEdna\rRAnn\r9-17\rnFire\r10:00\r1\r\r", "open")
     press(running, "a", "1h free")
 

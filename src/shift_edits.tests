@@ -1,10 +1,10 @@
 // Opens a board whose file was edited so that a story's count may have begun outside its shift.
-import server/scenarios { HostProcess, start_command, wait }
+import server/scenarios { wait }
 import ./capacity { Minute, Shift }
 import ./driver { shows }
 import ./main
 import ./sample { at }
-import ./scenes { board_file, press, screen, set_clock, start_on }
+import ./scenes { board_file, press, restart, screen, set_clock, start_on }
 import ./times { moment_of }
 
 const day = 24 * 60
@@ -38,14 +38,6 @@ fn budget(since: Minute, shift: Shift) -> Text {
   file_of([Entry { title: "Budget", due: at(13), since, name: "Ann", shift }])
 }
 
-fn quit_and_open(running: HostProcess) -> HostProcess {
-  running.type_text("q")
-  expect running.wait_for_exit(1s) == 0
-  again = start_command("", has_terminal: true)
-  press(again, "", "News desk")
-  again
-}
-
 test "a count that began outside the shift is pointed out, until it has new hours" with scenarios {
   scenarios.run(main.main, autostart: false, () => {
     set_clock(10h)
@@ -57,10 +49,10 @@ test "a count that began outside the shift is pointed out, until it has new hour
     press(first, "\t", "s change shift")
     expect not shows(screen(first), "outside")
 
-    second = quit_and_open(first)
+    second = restart(first)
     expect board_file() == edited and shows(screen(second), warning)
     press(second, "h30m\r", "*30m")
-    expect not shows(screen(quit_and_open(second)), "outside")
+    expect not shows(screen(restart(second)), "outside")
   })
 }
 
@@ -124,7 +116,7 @@ test "the board names the first count that began outside its shift, and counts t
     running = start_on(file_of(entries))
     said = screen(running).lines().filter(line => line.contains("outside"))
     expect said.map(line => "{line.trim()}") == expected
-    _ = quit_and_open(running)
+    _ = restart(running)
     expect board_file() == file_of(entries)
   })
 }

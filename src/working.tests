@@ -5,7 +5,7 @@ import ./driver { Driver, down, escape, shows }
 import ./main
 import ./sample
 import ./saved
-import ./scenes { output_of, press, screen, set_clock, start_on }
+import ./scenes { kill, output_of, press, screen, set_clock, start_board, start_on }
 
 // Ann and Bo work from 9:00 to 17:00. It's 10:00, and Budget is selected.
 fn newsroom() -> Driver {
@@ -208,12 +208,11 @@ test "a story counts down while the board is closed, and time alone never saves 
     expect shows(screen(first), "Budget 12:00 *1h59m Ann")
 
     wait(9m)
-    first.signal(:kill)
-    _ = first.wait_for_exit(1s)
+    kill(first)
     bytes = read_file("desk/board.json")
 
     set_clock(10h + 45m)
-    second = start_command("", has_terminal: true)
+    second = start_board()
     press(second, "", "*1h15m")
     expect shows(screen(second), "Budget 12:00 *1h15m Ann Edna on time")
     wait(15m)
@@ -224,7 +223,7 @@ test "a story counts down while the board is closed, and time alone never saves 
     expect second.wait_for_exit(1s) == 0 and read_file("desk/board.json") == bytes
 
     set_clock(33h + 30m)
-    third = start_command("", has_terminal: true)
+    third = start_board()
     press(third, "", "1m?")
     expect shows(screen(third), " 1m? Ann Edna ! 1m short")
     expect shows(screen(third), " 3h Ann Edna ! 3h01m short")
