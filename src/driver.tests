@@ -34,6 +34,15 @@ pub fn Driver.press_at(edit self, hour: Int, minute: Int, keys: Str = "") -> Tex
   @press(keys)
 }
 
+// Ann and Bo work from 9:00 to 17:00. Ann has Budget (2h, due at 12:00), which is selected, and
+// Profile (3h, due at 16:00).
+pub fn newsroom() -> Driver {
+  var desk = Driver(Board.new())
+  _ = desk.press("EEdna\rRAnn\r9-17\rRBo\r9-17\r")
+  _ = desk.press("nProfile\r16:00\r3\r\raann\rnBudget\r12:00\r2\r\raann\r")
+  desk
+}
+
 // Returns whether a line of the screen has these words together, however they're spaced.
 pub fn shows(screen: Str, words: Str) -> Bool {
   screen.lines().any(line => line.words().list().join(" ").contains(words))

@@ -1,7 +1,6 @@
 // Cuts stories and puts them back from the keyboard.
 import server/scenarios { HostProcess, wait }
-import ./board { Board }
-import ./driver { Driver, down, escape, shows }
+import ./driver { Driver, down, escape, newsroom, shows }
 import ./main
 import ./sample
 import ./saved
@@ -9,12 +8,10 @@ import ./scenes { kill, press, restart, screen, set_clock, start_board, start_on
 
 const nothing_cut = "Refused: there's no story to put back."
 
-// Ann and Bo work from 9:00 to 17:00. It's 10:00, and Budget is selected.
-fn newsroom() -> Driver {
-  var desk = Driver(Board.new())
-  _ = desk.press("EEdna\rRAnn\r9-17\rRBo\r9-17\r")
-  _ = desk.press("nBudget\r13:00\r2\r\raann\rnProfile\r16:00\r3\r\raann\r")
-  _ = desk.press("nCourts\r17:00\r1\r\rabo\r/budget\r")
+// In this newsroom, Budget has notes and is due at 13:00, and Bo has Courts (1h, due at 17:00).
+fn three_stories() -> Driver {
+  var desk = newsroom()
+  _ = desk.press("d13:00\rnCourts\r17:00\r1\r\rabo\r/budget\r")
   desk.state.perform(:set_notes(sample.story(desk.state.desk, "Budget"), "Call the mayor."))
   desk
 }
@@ -24,7 +21,7 @@ fn Driver.titles(self) -> List<Text> {
 }
 
 test "z puts back the story that was cut, and selects it" {
-  var desk = newsroom()
+  var desk = three_stories()
   expect shows(desk.press("xy"), "Ann 09:00-17:00 1 ")
 
   back = desk.press("{down}z")
@@ -34,20 +31,20 @@ test "z puts back the story that was cut, and selects it" {
 }
 
 test "a cut says how to put the story back, until the next key" {
-  var desk = newsroom()
+  var desk = three_stories()
   expect not shows(desk.press("x{escape}"), "Took")
   expect shows(desk.press("xy"), "Took Budget off the board. Press z to put it back.")
   expect shows(desk.press_at(10, 5), "Took Budget") and not shows(desk.press(down), "Budget")
 }
 
 test "a cut doesn't offer z while a proposal is open" {
-  var desk = newsroom()
+  var desk = three_stories()
   shown = desk.press("lbo\rxy")
   expect shows(shown, "Took Courts off the board.") and not shows(shown, "Press z")
 }
 
 test "only the last cut is remembered, and only until it's put back" {
-  var desk = newsroom()
+  var desk = three_stories()
   expect shows(desk.press("z"), nothing_cut)
   _ = desk.press("xyxyx{escape}")
   expect shows(desk.press("z"), "Profile 16:00 3h Ann Edna on time")
@@ -55,7 +52,7 @@ test "only the last cut is remembered, and only until it's put back" {
 }
 
 test "a running story comes back paused, with the hours that it had when the cut was confirmed" {
-  var desk = newsroom()
+  var desk = three_stories()
   _ = desk.press("w")
   _ = desk.press_at(10, 20, "x")
   _ = desk.press_at(10, 30, "y")
@@ -64,7 +61,7 @@ test "a running story comes back paused, with the hours that it had when the cut
 }
 
 test "a story that had run out keeps its mark, and its reporter's other runs on" {
-  var desk = newsroom()
+  var desk = three_stories()
   _ = desk.press("w")
   expect shows(desk.press_at(12, 10), "Budget 13:00 *1m? Ann")
   _ = desk.press("xyw")
@@ -75,7 +72,7 @@ test "a story that had run out keeps its mark, and its reporter's other runs on"
 }
 
 test "other edits are kept, and the status is that of the present minute" {
-  var desk = newsroom()
+  var desk = three_stories()
   _ = desk.press("uxyb")
   back = desk.press_at(11, 30, "z")
   expect shows(back, "Budget 13:00 2h - Edna ! no one can") and shows(back, "Profile 16:15")
@@ -83,7 +80,7 @@ test "other edits are kept, and the status is that of the present minute" {
 }
 
 test "z waits for a departure to be finished, whether or not there's a story to put back" {
-  var desk = newsroom()
+  var desk = three_stories()
   expect shows(desk.press("lbo\rz"), "Refused: finish the departure first.")
   expect shows(desk.press("xyz"), "Refused: finish the departure first.")
   _ = desk.press(escape)
@@ -91,7 +88,7 @@ test "z waits for a departure to be finished, whether or not there's a story to 
 }
 
 test "z works from any table with no stories left, and moves to the stories unless it's refused" {
-  var desk = newsroom()
+  var desk = three_stories()
   tabs = each("", "\t", "\t\t")
   back = desk.press("xyxyxy{tabs}z")
   expect shows(back, "Courts 17:00 1h Bo Edna on time") and shows(back, "x cut")
@@ -101,7 +98,7 @@ test "z works from any table with no stories left, and moves to the stories unle
 }
 
 test "a story goes back to its reporter if it fits exactly, and not a minute later" {
-  var desk = newsroom()
+  var desk = three_stories()
   _ = desk.press("xy")
   expect shows(desk.press_at(11, 0, "z"), "Budget 13:00 2h Ann Edna on time")
 
@@ -113,7 +110,7 @@ test "a story goes back to its reporter if it fits exactly, and not a minute lat
 }
 
 test "a story doesn't go back to a reporter whose time has since been given to another" {
-  var desk = newsroom()
+  var desk = three_stories()
   back = desk.press("xynFlood\r16:00\r1:30\r\raann\rz")
   expect shows(back, "Budget 13:00 2h - Edna open") and shows(back, "Ann would be 30m short.")
   expect shows(back, "Profile 16:00 3h Ann Edna on time")
@@ -121,7 +118,7 @@ test "a story doesn't go back to a reporter whose time has since been given to a
 }
 
 test "a story whose reporter has left comes back with none, even if another has their name" {
-  var desk = newsroom()
+  var desk = three_stories()
   _ = desk.press(each("/courts\rxylbo\ry", "lbo\rxyy", "lbo\rxyyRBo\r9-17\r"))
   back = desk.press("z")
   expect shows(back, "Courts 17:00 1h - Edna open")
@@ -129,7 +126,7 @@ test "a story whose reporter has left comes back with none, even if another has 
 }
 
 test "a story whose editor has been removed waits until another is picked" {
-  var desk = newsroom()
+  var desk = three_stories()
   expect not shows(desk.press("EEli\reeli\rxy\t\t{down}x"), "Eli")
   expect shows(desk.press("z"), "Who edits Budget?")
   _ = desk.press(escape)
@@ -141,20 +138,20 @@ test "a story whose editor has been removed waits until another is picked" {
 }
 
 test "with no editors left, z says to add one, and the story is still remembered" {
-  var desk = newsroom()
+  var desk = three_stories()
   expect shows(desk.press("xyxyxy\t\txz"), "Every story needs an editor. Press E to add one.")
   back = desk.press("EEli\rz\r")
   expect shows(back, "Courts 17:00 1h Bo Eli on time") and shows(back, "x cut")
 }
 
-fn start_newsroom() -> HostProcess {
+fn start_on_three_stories() -> HostProcess {
   set_clock(10h)
-  start_on(saved.encode(newsroom().state.desk))
+  start_on(saved.encode(three_stories().state.desk))
 }
 
 test "a story that's put back is saved at once" with scenarios {
   scenarios.run(main.main, autostart: false, () => {
-    first = start_newsroom()
+    first = start_on_three_stories()
     press(first, "x", "Cut or filed?")
     press(first, "yz", "Notes: Call the mayor.")
     wait(1s)
@@ -168,7 +165,7 @@ test "a story that's put back is saved at once" with scenarios {
 
 test "a cut is forgotten when the board closes" with scenarios {
   scenarios.run(main.main, autostart: false, () => {
-    first = start_newsroom()
+    first = start_on_three_stories()
     first.type_text("xyxyxy\t\tz")
     wait(1s)
     expect shows(screen(first), "Courts 17:00 1h Bo Edna on time")

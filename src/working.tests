@@ -1,19 +1,10 @@
 // Starts and pauses stories from the keyboard, and watches the screen as the clock moves.
 import server/scenarios { read_file, start_command, wait, write_file }
-import ./board { Board }
-import ./driver { Driver, down, escape, shows }
+import ./driver { Driver, down, escape, newsroom, shows }
 import ./main
 import ./sample
 import ./saved
 import ./scenes { kill, output_of, press, screen, set_clock, start_board, start_on }
-
-// Ann and Bo work from 9:00 to 17:00. It's 10:00, and Budget is selected.
-fn newsroom() -> Driver {
-  var desk = Driver(Board.new())
-  _ = desk.press("EEdna\rRAnn\r9-17\rRBo\r9-17\r")
-  _ = desk.press("nProfile\r16:00\r3\r\raann\rnBudget\r12:00\r2\r\raann\r")
-  desk
-}
 
 // Quits, and opens what was saved in the same minute.
 fn Driver.restart(edit self) {
