@@ -1,32 +1,23 @@
 #!/usr/bin/env python3
 """A reporter with 500 stories leaves a desk that has 100 others and 5,000 stories."""
 import collections
-import json
-import os
 import random
-import time
 
-from day import at
+from desks import names, saved_reporter, saved_story, write_board
 from terminal import Board
 
 rng = random.Random(1)
-names = [f"Reporter {n}" for n in range(100)]
 plan = [(rng.randint(200, 600), rng.randint(1, 8), rng.choice(names)) for _ in range(4500)]
 plan += [(rng.randint(1, 600), rng.randint(20, 200), "Zelda") for _ in range(500)]
-os.mkdir("desk")
-with open("desk/board.json", "w") as file:
-    reporters = [{"name": name, "starts": at(0), "ends": at(600)} for name in names + ["Zelda"]]
-    stories = [
-        {"title": f"Story {n}", "deadline": at(due), "minutes": work, "editor": "Edna", "reporter": name}
-        for n, (due, work, name) in enumerate(plan)
-    ]
-    json.dump({"editors": ["Edna"], "reporters": reporters, "stories": stories}, file)
+write_board(
+    [saved_reporter(name, 0, 600) for name in names + ["Zelda"]],
+    [saved_story(f"Story {n}", due, work, name) for n, (due, work, name) in enumerate(plan)],
+)
 
 board = Board()
-for keys, expected in [("lzel\r", "too many ways"), ("y", "╭ Stories"), ("/story 4999\rtx\r", "4999x")]:
-    began = time.monotonic()
-    board.press(keys, expected)
-    print(f"{keys!r} took {time.monotonic() - began:.2f} s")
+board.press_timed("lzel\r", "too many ways")
+board.press_timed("y", "╭ Stories")
+board.press_timed("/story 4999\rtx\r", "4999x")
 
 # A hand edit of a file this size is kept too.
 with open("desk/board.json", "r+b") as file:

@@ -1,4 +1,5 @@
 """Runs the built program, $PROGRAM, on a pseudo-terminal."""
+import contextlib
 import fcntl
 import json
 import os
@@ -8,6 +9,13 @@ import struct
 import subprocess
 import termios
 import time
+
+
+@contextlib.contextmanager
+def timed(what):
+    began = time.monotonic()
+    yield
+    print(f"{what} took {time.monotonic() - began:.2f} s")
 
 
 class Board:
@@ -35,6 +43,10 @@ class Board:
                 self.program.kill()
                 raise AssertionError(f"it didn't show {expected!r}, but {output[-3000:]!r}")
             output += os.read(self.keyboard, 65536)
+
+    def press_timed(self, keys, expected):
+        with timed(repr(keys)):
+            self.press(keys, expected)
 
     def quit(self):
         """Quits, and returns what was saved."""

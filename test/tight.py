@@ -1,28 +1,18 @@
 #!/usr/bin/env python3
 """A reporter leaves 20 stories, the most that are always planned for exactly, to 100 others."""
-import json
-import os
-import time
-
-from day import at
+from desks import names, saved_reporter, saved_story, write_board
 from terminal import Board
 
 # Five reporters have time for a feature each, but only if none of them is given a brief.
-ends = {"Zelda": 480, **{f"Reporter {n}": 480 if n < 5 else 240 for n in range(100)}}
+ends = {"Zelda": 480, **{name: 480 if n < 5 else 240 for n, name in enumerate(names)}}
 plan = [(60 + 5 * n, 20) for n in range(15)] + [(480, 470)] * 5
-os.mkdir("desk")
-with open("desk/board.json", "w") as file:
-    reporters = [{"name": name, "starts": at(0), "ends": at(end)} for name, end in ends.items()]
-    stories = [
-        {"title": "Story", "deadline": at(due), "minutes": work, "editor": "Edna", "reporter": "Zelda"}
-        for due, work in plan
-    ]
-    json.dump({"editors": ["Edna"], "reporters": reporters, "stories": stories}, file)
+write_board(
+    [saved_reporter(name, 0, end) for name, end in ends.items()],
+    [saved_story("Story", due, work, "Zelda") for due, work in plan],
+)
 
 board = Board()
-began = time.monotonic()
-board.press("lzel\r", "20 of 20")
-print(f"the proposal took {time.monotonic() - began:.2f} s")
+board.press_timed("lzel\r", "20 of 20")
 board.press("y", "╭ Stories")
 
 # Everyone has a story to themselves, since the work is still spread.

@@ -1,32 +1,19 @@
 #!/usr/bin/env python3
 """Each of 100 reporters has had one of a desk's 5,000 stories running for an hour."""
-import json
-import os
-import time
-
-from day import at
+from desks import at, large_desk, write_board
 from terminal import Board
 
-# The day begins in an hour, so at(-60) is now.
-names = [f"Reporter {n}" for n in range(100)]
-stories = [
-    {"title": f"Story {n}", "deadline": at(n), "minutes": 5, "editor": "Edna", "reporter": names[n % 100]}
-    for n in range(5000)
-]
+reporters, stories = large_desk(shifts_start=-180)
 for story in stories[:100]:
     story.update(minutes=90, running_since=at(-120))
 stories[0]["minutes"] = 10
 stories[4900]["minutes"] = 600
-os.mkdir("desk")
-with open("desk/board.json", "w") as file:
-    reporters = [{"name": name, "starts": at(-180), "ends": at(6000)} for name in names]
-    json.dump({"editors": ["Edna"], "reporters": reporters, "stories": stories}, file)
+write_board(reporters, stories)
 
 board = Board()
-for keys, expected in [("/story 4900\rw", "must switch to Story 0 by"), ("l99\r", "50 of 50"), ("y", "╭ Stories")]:
-    began = time.monotonic()
-    board.press(keys, expected)
-    print(f"{keys!r} took {time.monotonic() - began:.2f} s")
+board.press_timed("/story 4900\rw", "must switch to Story 0 by")
+board.press_timed("l99\r", "50 of 50")
+board.press_timed("y", "╭ Stories")
 
 saved = board.quit()["stories"]
 assert [n for n, story in enumerate(saved) if "running_since" in story] == [*range(1, 99), 4900]
