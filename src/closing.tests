@@ -1,15 +1,15 @@
-// Closes the board after something has happened to its file.
-import io
+// Closes the board, whatever has happened to its file.
 import unix
 import server/scenarios {
-  HostProcess, main_host, read_file_bytes, remove_file, set_disk_fault, wait, write_file,
+  HostProcess, read_file_bytes, remove_file, set_disk_fault, wait, write_file,
 }
 import ./main
 import ./sample
 import ./saved
 import ./scenes {
-  Ending, KeptFile, board_file, copies, end, has_folder, notice_for, numbered_copy, output_of,
-  pause_save, press, screen, set_clock, start_board, start_on,
+  Ending, KeptFile, allow_new_files, board_file, copies, end, has_folder, notice_for, numbered_copy,
+  output_of, pause_save, press, remove_folder, saved_editors, screen, set_clock, start_board,
+  start_on, start_with_save_blocked, with_hand,
 }
 
 // This has odd spacing, so it isn't how the board would write it.
@@ -25,8 +25,41 @@ fn add_fire(running: HostProcess) {
   wait(1s)
 }
 
-fn remove_folder() {
-  main_host().run_function(() => io.remove_tree("desk") catch e { panic("{e}") })
+test "the board is there again after quitting, after Ctrl-C and after a signal" with scenarios {
+  scenarios.run(main.main, autostart: false, () => {
+    first = start_board()
+    first.type_text("EEdna\rq")
+    expect first.wait_for_exit(1s) == 0
+
+    second = start_board()
+    second.type_text("EEli\r\x03")
+    expect second.wait_for_exit(1s) == 130
+
+    third = start_board()
+    press(third, "EEve\r", "Eve")
+    end(third, :hangup)
+    expect saved_editors() == ["Edna", "Eli", "Eve"]
+  })
+}
+
+test "a board that can't be saved is printed at the end" with scenarios {
+  scenarios.run(main.main, autostart: false, () => {
+    running = start_board()
+    set_disk_fault(:full)
+    running.type_text("EEdna\rq")
+    expect running.wait_for_exit(1s) == 1 and running.terminal_output().contains(`"Edna"`)
+  })
+}
+
+test "a board whose file is removed while it's open is saved again when it closes" with scenarios {
+  scenarios.run(main.main, autostart: false, () => {
+    running = start_board()
+    press(running, "EEdna\r", "Edna")
+    wait(1s)
+    remove_file("desk/board.json")
+    end(running, :quit)
+    expect saved_editors() == ["Edna"]
+  })
 }
 
 // A closed terminal sends SIGHUP. test/closing.py closes a real one.
@@ -73,6 +106,24 @@ test "closing leaves an untouched file alone, and prints a board that it can't s
     second.type_text("q")
     expect second.wait_for_exit(1s) == 1 and output_of(second).contains(`"title": "Budget"`)
     expect board_file() == ""
+  })
+}
+
+test "closing names the copy that it makes, and prints the board if it can't make one"
+    with scenarios {
+  scenarios.run(main.main, autostart: false, () => {
+    running = start_with_save_blocked()
+    can_copy = each(true, false)
+    allow_new_files(can_copy)
+    running.type_text("q")
+    if can_copy {
+      expect running.wait_for_exit(1s) == 0 and board_file().contains("T12:15")
+      expect output_of(running).contains("deskboard: {notice_for(1)}")
+      expect copies() == [numbered_copy(1, with_hand)]
+    } else {
+      expect running.wait_for_exit(1s) == 1 and output_of(running).contains("T12:15")
+      expect board_file() == with_hand and copies().is_empty()
+    }
   })
 }
 

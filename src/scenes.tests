@@ -1,4 +1,5 @@
-// These tests run whole copies of the program on a simulated machine.
+// Helpers for the tests that run whole copies of the program on a simulated machine.
+import file_details
 import io
 import sim
 import extra/tui
@@ -6,8 +7,8 @@ import server/scenarios {
   HostProcess, becomes_true, main_host, move_clock, read_file, read_file_bytes, start_command, wait,
   write_file,
 }
-import ./main
 import ./sample { at }
+import ./saved
 import ./times
 
 pub fn screen(running: HostProcess) -> Text {
@@ -29,6 +30,12 @@ pub const council_vote = `{"editors": ["Edna"], "reporters": [{"name": "Ann Lee"
   + `"starts": "2027-03-01T09:00:00Z", "ends": "2027-03-01T17:00:00Z"}], "stories": [`
   + `{"title": "Council vote", "deadline": "2027-03-01T12:00:00Z", "minutes": 60, `
   + `"editor": "Edna", "reporter": "Ann Lee", "notes": "old"}]}`
+
+// This is that file after someone has added a story by hand.
+pub const with_hand = council_vote.replace(
+  `"stories": [`,
+  `"stories": [{"title": "Hand", "deadline": "2027-03-01T15:00:00Z", "minutes": 5, "editor": "Edna"}, `,
+)
 
 // Starts the board on whatever is in its folder.
 pub fn start_board() -> HostProcess {
@@ -104,6 +111,20 @@ pub fn board_file() -> Text {
   read_file("desk/board.json") else panic("board.json is missing")
 }
 
+pub fn saved_editors() -> List<Text> {
+  saved.decode(board_file().bytes).desk.editors.by_id.values.map(editor => editor.name)
+}
+
+pub fn remove_folder() {
+  main_host().run_function(() => io.remove_tree("desk") catch e { panic("{e}") })
+}
+
+pub fn allow_new_files(is_allowed: Bool) {
+  main_host().run_function(() => {
+    file_details.chmod("desk", if is_allowed { 0o755 } else { 0o555 }) catch e { panic("{e}") }
+  })
+}
+
 pub fn has_folder() -> Bool {
   main_host().run_function(() => io.exists("desk") catch e { panic("{e}") })
 }
@@ -129,52 +150,12 @@ pub fn notice_for(number: Int) -> Text {
   "board.json was changed elsewhere. That version is kept as board-copy-{number}.json"
 }
 
-test "a second copy is kept out, and a killed one has lost nothing" with scenarios {
-  scenarios.run(main.main, autostart: false, () => {
-    first = start_command("city", has_terminal: true)
-    press(first, "EEdna\r", "Edna")
-
-    second = start_command("city", has_terminal: true)
-    expect second.wait_for_exit(1s) == 1
-    expect "{second.stderr()}{second.terminal_output()}".contains("already open")
-
-    kill(first)
-    press(start_command("city", has_terminal: true), "", "Edna")
-  })
-}
-
-test "whatever fails during a save, the board is the old one or the new one" with scenarios {
-  scenarios.run(main.main, autostart: false, () => {
-    first = start_board()
-    press(first, "EEdna\r", "Edna")
-    end(first, :quit)
-
-    code = simulate(() => {
-      second = start_command("", has_terminal: true)
-      wait(1s)
-      second.type_text("EEli\rq")
-      ended = second.wait_for_exit(1m)
-      second.signal(:kill)
-      ended
-    })
-
-    third = start_board()
-    press(third, "", "Edna")
-    expect code != 0 or screen(third).contains("Eli")
-  })
-}
-
-// The scene's clock starts just after 09:00, so Ann has exactly the hour that the story needs.
-test "the board keeps time while it's open, and judges a reassignment by it" with scenarios {
-  scenarios.run(main.main, autostart: false, () => {
-    running = start_board()
-    press(running, "EEdna\rRAnn\r9-17\rnFire\r10:00\r1\r\r", "open")
-    press(running, "a", "1h free")
-
-    // No key is pressed here, so it takes the board's own timer to notice.
-    wait(1m)
-    press(running, "", "1 Mar 09:01")
-    press(running, "", "1 flagged")
-    press(running, "\r", "Refused: Ann would be 1m short.")
-  })
+// Edits board.json, and bumps the story while no copy can be made.
+pub fn start_with_save_blocked() -> HostProcess {
+  running = start_on(council_vote)
+  write_file("desk/board.json", with_hand)
+  allow_new_files(false)
+  press(running, "b", "Not saved")
+  expect board_file() == with_hand
+  running
 }

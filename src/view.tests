@@ -1,6 +1,9 @@
+import server/scenarios { wait }
 import ./board { Board }
 import ./driver { Driver, down, escape, shows }
+import ./main
 import ./sample { at }
+import ./scenes { press, start_board }
 
 test "the board shows each story's deadline, hours, reporter and editor" {
   var desk = Driver(sample.desk())
@@ -41,6 +44,21 @@ test "a reassignment is judged when it's entered, and not when the picker opened
   _ = desk.press("acy")
   desk.now = at(10, 1)
   expect shows(desk.press("\r"), "Refused: Cy would be 1m short.")
+}
+
+// The scene's clock starts just after 09:00, so Ann has exactly the hour that the story needs.
+test "the board keeps time while it's open, and judges a reassignment by it" with scenarios {
+  scenarios.run(main.main, autostart: false, () => {
+    running = start_board()
+    press(running, "EEdna\rRAnn\r9-17\rnFire\r10:00\r1\r\r", "open")
+    press(running, "a", "1h free")
+
+    // No key is pressed here, so it takes the board's own timer to notice.
+    wait(1m)
+    press(running, "", "1 Mar 09:01")
+    press(running, "", "1 flagged")
+    press(running, "\r", "Refused: Ann would be 1m short.")
+  })
 }
 
 test "Enter does nothing if nothing matches" {

@@ -1,10 +1,10 @@
 // Starts and pauses stories from the keyboard, and watches the screen as the clock moves.
-import server/scenarios { read_file, start_command, wait, write_file }
+import server/scenarios { read_file, wait }
 import ./driver { Driver, down, escape, newsroom, shows }
 import ./main
 import ./sample
 import ./saved
-import ./scenes { kill, output_of, press, screen, set_clock, start_board, start_on }
+import ./scenes { kill, press, screen, set_clock, start_board, start_on }
 
 // Quits, and opens what was saved in the same minute.
 fn Driver.restart(edit self) {
@@ -185,12 +185,10 @@ test "an open picker's hours follow the clock, and it keeps what was typed and s
   expect shows(desk.press("\r"), "Refused: Bob would be 10m short.")
 }
 
-fn saved_newsroom() -> Text { saved.encode(newsroom().state.desk) }
-
 test "a story counts down while the board is closed, and time alone never saves it" with scenarios {
   scenarios.run(main.main, autostart: false, () => {
     set_clock(10h)
-    first = start_on(saved_newsroom())
+    first = start_on(saved.encode(newsroom().state.desk))
     press(first, "w", "*2h")
     set_clock(10h + 58s)
     wait(1500ms)
@@ -218,15 +216,5 @@ test "a story counts down while the board is closed, and time alone never saves 
     press(third, "", "1m?")
     expect shows(screen(third), " 1m? Ann Edna ! 1m short")
     expect shows(screen(third), " 3h Ann Edna ! 3h01m short")
-  })
-}
-
-test "a board with two stories running for one reporter is left alone" with scenarios {
-  scenarios.run(main.main, autostart: false, () => {
-    edited = saved_newsroom().replace(`"notes"`, `"running_since": "2027-01-07T10:00:00Z", "notes"`)
-    write_file("desk/board.json", edited)
-    running = start_command("", has_terminal: true)
-    expect running.wait_for_exit(1s) == 1 and read_file("desk/board.json") == edited
-    expect output_of(running).contains("Ann has two stories running")
   })
 }

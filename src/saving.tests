@@ -1,18 +1,46 @@
-// Someone changes board.json while the board is open.
-import file_details
+// Saves while the board is open, when the disk fails or someone else changes board.json.
 import server/scenarios {
-  HostProcess, main_host, read_file, remove_file, set_disk_fault, wait, write_file,
+  HostProcess, read_file, remove_file, set_disk_fault, start_command, wait, write_file,
 }
 import ./main
 import ./scenes {
-  Ending, KeptFile, board_file, copies, council_vote, end, notice_for, numbered_copy, output_of,
-  pause_save, press, screen, start_board, start_on,
+  Ending, KeptFile, allow_new_files, board_file, copies, council_vote, end, notice_for,
+  numbered_copy, output_of, pause_save, press, saved_editors, screen, start_board, start_on,
+  start_with_save_blocked, with_hand,
 }
 
-const with_hand = council_vote.replace(
-  `"stories": [`,
-  `"stories": [{"title": "Hand", "deadline": "2027-03-01T15:00:00Z", "minutes": 5, "editor": "Edna"}, `,
-)
+test "a save that failed is shown, and tried again" with scenarios {
+  scenarios.run(main.main, autostart: false, () => {
+    running = start_board()
+    set_disk_fault(:full)
+    press(running, "EEdna\r", "Not saved")
+    set_disk_fault(:ok)
+    wait(3s)
+    expect saved_editors() == ["Edna"]
+    end(running, :quit)
+  })
+}
+
+test "whatever fails during a save, the board is the old one or the new one" with scenarios {
+  scenarios.run(main.main, autostart: false, () => {
+    first = start_board()
+    press(first, "EEdna\r", "Edna")
+    end(first, :quit)
+
+    code = simulate(() => {
+      second = start_command("", has_terminal: true)
+      wait(1s)
+      second.type_text("EEli\rq")
+      ended = second.wait_for_exit(1m)
+      second.signal(:kill)
+      ended
+    })
+
+    third = start_board()
+    press(third, "", "Edna")
+    expect code != 0 or screen(third).contains("Eli")
+  })
+}
 
 // Bumps the story, and expects one more copy, which holds `edited` and is named on the screen.
 fn bump_over(running: HostProcess, edited: Str, due: Str) {
@@ -60,12 +88,6 @@ test "keys that were typed ahead don't hide the name of a copy" with scenarios {
   })
 }
 
-fn allow_new_files(is_allowed: Bool) {
-  main_host().run_function(() => {
-    file_details.chmod("desk", if is_allowed { 0o755 } else { 0o555 }) catch e { panic("{e}") }
-  })
-}
-
 test "the board's own reading and writing cause no copy" with scenarios {
   scenarios.run(main.main, autostart: false, () => {
     running = start_on(council_vote.replace(`, "notes": "old"`, ""))
@@ -85,16 +107,6 @@ test "the board's own reading and writing cause no copy" with scenarios {
   })
 }
 
-// Edits board.json, and bumps the story while no copy can be made.
-fn start_with_save_blocked() -> HostProcess {
-  running = start_on(council_vote)
-  write_file("desk/board.json", with_hand)
-  allow_new_files(false)
-  press(running, "b", "Not saved")
-  expect board_file() == with_hand
-  running
-}
-
 test "a hand edit is left alone until it can be copied" with scenarios {
   scenarios.run(main.main, autostart: false, () => {
     running = start_with_save_blocked()
@@ -102,24 +114,6 @@ test "a hand edit is left alone until it can be copied" with scenarios {
     wait(3s)
     expect screen(running).contains(notice_for(1)) and not screen(running).contains("Not saved")
     expect copies() == [numbered_copy(1, with_hand)] and board_file().contains("T12:15")
-  })
-}
-
-test "closing names the copy that it makes, and prints the board if it can't make one"
-    with scenarios {
-  scenarios.run(main.main, autostart: false, () => {
-    running = start_with_save_blocked()
-    can_copy = each(true, false)
-    allow_new_files(can_copy)
-    running.type_text("q")
-    if can_copy {
-      expect running.wait_for_exit(1s) == 0 and board_file().contains("T12:15")
-      expect output_of(running).contains("deskboard: {notice_for(1)}")
-      expect copies() == [numbered_copy(1, with_hand)]
-    } else {
-      expect running.wait_for_exit(1s) == 1 and output_of(running).contains("T12:15")
-      expect board_file() == with_hand and copies().is_empty()
-    }
   })
 }
 

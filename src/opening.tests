@@ -1,11 +1,46 @@
-// Opens a board whose file was edited so that a story's count may have begun outside its shift.
-import server/scenarios { wait }
+// Starts the board on a folder that's in use, or on a file that was edited by hand.
+import server/scenarios { start_command, wait, write_file }
 import ./capacity { Minute, Shift }
-import ./driver { shows }
+import ./driver { newsroom, shows }
 import ./main
 import ./sample { at }
-import ./scenes { board_file, press, restart, screen, set_clock, start_on }
+import ./saved
+import ./scenes { board_file, kill, output_of, press, restart, screen, set_clock, start_on }
 import ./times { moment_of }
+
+test "a second copy is kept out, and a killed one has lost nothing" with scenarios {
+  scenarios.run(main.main, autostart: false, () => {
+    first = start_command("city", has_terminal: true)
+    press(first, "EEdna\r", "Edna")
+
+    second = start_command("city", has_terminal: true)
+    expect second.wait_for_exit(1s) == 1
+    expect "{second.stderr()}{second.terminal_output()}".contains("already open")
+
+    kill(first)
+    press(start_command("city", has_terminal: true), "", "Edna")
+  })
+}
+
+test "a file that isn't a board is left alone" with scenarios {
+  scenarios.run(main.main, autostart: false, () => {
+    write_file("desk/board.json", "shopping list")
+    running = start_command("", has_terminal: true)
+    expect running.wait_for_exit(1s) == 1 and output_of(running).contains("isn't a valid board")
+    expect board_file() == "shopping list"
+  })
+}
+
+test "a board with two stories running for one reporter is left alone" with scenarios {
+  scenarios.run(main.main, autostart: false, () => {
+    edited = saved.encode(newsroom().state.desk)
+      .replace(`"notes"`, `"running_since": "2027-01-07T10:00:00Z", "notes"`)
+    write_file("desk/board.json", edited)
+    running = start_command("", has_terminal: true)
+    expect running.wait_for_exit(1s) == 1 and board_file() == edited
+    expect output_of(running).contains("Ann has two stories running")
+  })
+}
 
 const day = 24 * 60
 const today = Shift { start: at(9), end: at(17) }
