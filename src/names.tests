@@ -1,7 +1,37 @@
-// Pastes names into the forms, and compares what's accepted with a plain version of the rule.
+// Types and pastes names into the forms, and compares what's accepted with a plain version of the
+// rule.
 import ./board { Board }
 import ./driver { Driver, escape, shows }
+import ./sample
 import ./saved
+
+const taken = "Refused: someone already has that name."
+
+fn desk_with_ann_lee() -> Driver {
+  var desk = Driver(sample.desk())
+  expect shows(desk.press("RAnn Lee\r9-17\r"), "Ann Lee 09:00-17:00")
+  desk
+}
+
+test "a name that differs only in its spaces is taken" {
+  var desk = desk_with_ann_lee()
+  name = each("Ann\u{a0}Lee", "ann  lee", "Ann Lee\u{200b}", "Ann \u{200b} Lee")
+  expect shows(desk.press("R{name}\r9-17\r"), taken)
+  _ = desk.press(escape)
+  expect shows(desk.press("RAnnLee\r9-17\r"), "AnnLee 09:00-17:00")
+  expect shows(desk.press("EEd\u{2060}na\r"), taken)
+}
+
+test "a zero-width space alone is a blank name or title" {
+  var desk = Driver(sample.desk())
+  (keys, refusal) = each(
+    ("R", "Name should be"),
+    ("E", "Name should be"),
+    ("n", "Title should be"),
+    ("t\x15", "Title should be"),
+  )
+  expect shows(desk.press("{keys}\u{200b}\r"), refusal)
+}
 
 // `seen` is how a piece counts. U+200D is invisible too, but the rule doesn't name it.
 table Piece        | text: Str  | seen: Str {

@@ -1,5 +1,7 @@
+// Makes, adjusts and accepts proposals, first by calls and then from the keyboard.
 import ./board { Brief, Editor }
 import ./capacity { Shift }
+import ./driver { Driver, down, escape, newsroom, shows }
 import ./outlook { Status }
 import ./sample { at }
 
@@ -64,4 +66,105 @@ test "a long story isn't flagged because a short one went to the only reporter w
   proposed = Proposal(desk, zelda, at(10))
   expect summary(proposed, desk, at(10)).last() == ("Ann", :on_time)
   expect proposed.takers.size == 9
+}
+
+test "when a reporter leaves, the proposal is accepted with one key" {
+  var desk = Driver(sample.desk())
+  proposed = desk.press("lan\r")
+  expect shows(proposed, "Ann is leaving. Stories with a taker: 2 of 3.")
+  expect shows(proposed, "Council budget 13:00 1h30m Cy Edna on time")
+  expect shows(proposed, "Mayor profile 17:00 4h - Edna ! no one can")
+  expect shows(proposed, "Cy 09:00-12:00 1 30m") and not shows(proposed, "School strike")
+
+  accepted = desk.press("y")
+  expect shows(accepted, "Harbor fire 11:00 1h Bo") and shows(accepted, "School strike")
+  expect shows(accepted, "Mayor profile 17:00 4h - Edna ! no one can")
+    and not shows(accepted, "Ann")
+}
+
+test "a departure that's canceled changes nothing" {
+  var desk = Driver(sample.desk())
+  before = desk.press("")
+  expect desk.press("lan\racy\r{escape}") == before
+}
+
+test "a proposal is adjusted story by story, and refused until it fits" {
+  var desk = Driver(sample.desk())
+  expect shows(desk.press("lan\racy\r"), "Harbor fire 11:00 1h Cy Edna ! 30m short")
+  expect shows(desk.press("y"), "Refused: Cy would be 30m short.")
+  expect shows(desk.press("{down}u"), "Council budget 13:00 1h30m - Edna open")
+  expect shows(desk.press("abo\ry"), "Council budget 13:00 1h30m Bo Edna on time")
+  expect desk.state.proposal is none
+}
+
+test "a proposal that time has overtaken is refused, and p makes another" {
+  var desk = Driver(sample.desk())
+  _ = desk.press("lan\r")
+  desk.now = at(10, 1)
+  expect shows(desk.press("y"), "Refused: Bo would be 1m short.")
+  expect shows(desk.press("py"), "Harbor fire 11:00 1h - Edna ! no one can")
+}
+
+test "a flagged story can be cut, or placed by moving its deadline" {
+  var desk = Driver(sample.desk())
+  expect shows(desk.press("lan\rRDee\r14-20\r"), "Mayor profile 17:00 4h - Edna ! no one can")
+  expect shows(desk.press("/mayor\rbbbb"), "Mayor profile 18:00 4h Dee Edna on time")
+  expect shows(desk.press("xy"), "Stories with a taker: 2 of 2.")
+}
+
+test "an open proposal is made again when anyone's hours or work change" {
+  var desk = Driver(sample.desk())
+  expect shows(desk.press("lan\r/mayor\r"), "Mayor profile 17:00 4h - Edna ! no one can")
+  keys = each("RDee\r9-17\r", "\ts17\r", "h0:30\r")
+  expect shows(desk.press(keys), "Stories with a taker: 3 of 3.")
+}
+
+test "an open proposal drops a taker whose shift is cut short" {
+  var desk = Driver(sample.desk())
+  expect shows(desk.press("lan\r\t{down}s11\r"), "Council budget 13:00 1h30m Bo Edna on time")
+  expect not shows(desk.press("y"), "Refused") and desk.state.proposal is none
+}
+
+test "a proposal that has been adjusted keeps its takers when a reporter arrives" {
+  var desk = Driver(sample.desk())
+  screen = desk.press("lan\ruRDee\r9-17\r")
+  expect shows(screen, "Harbor fire 11:00 1h - Edna open")
+  expect shows(screen, "Council budget 13:00 1h30m Cy Edna on time")
+}
+
+test "the last reporter can leave" {
+  var desk = Driver(sample.desk())
+  expect shows(desk.press("lcy\r"), "Cy is leaving. They have no stories.")
+  expect shows(desk.press("yl\ryl\ry"), "4 flagged") and desk.state.reporters.is_empty()
+}
+
+test "a proposal flags a running story whose hours have run out" {
+  var desk = newsroom()
+  _ = desk.press("d13:00\rw")
+  shown = desk.press_at(12, 10, "lann\r")
+  expect shows(shown, "Budget 13:00 *1m? Bo Edna ! check in") and shows(shown, "1 flagged")
+}
+
+// It's 10:00, and Ann is leaving with Budget at 1m?. Bo has two minutes to spare before it's due.
+fn departure_with_no_hours() -> Driver {
+  var desk = Driver(sample.budget_desk())
+  _ = desk.press_at(9, 0, "h30m\rd10:30\rw")
+  _ = desk.press_at(10, 0, "wnCourts\r10:30\r28m\r\rabo\rlann\r")
+  desk
+}
+
+test "a story that a proposal flags for a check-in has a taker, and can be accepted" {
+  var desk = departure_with_no_hours()
+  shown = desk.press("")
+  expect shows(shown, "Budget 10:30 1m? Bo Edna ! check in") and shows(shown, "1 flagged")
+  expect shows(shown, "Stories with a taker: 1 of 1.")
+  expect shows(desk.press("y"), "Budget 10:30 1m? Bo Edna ! check in")
+    and desk.state.proposal is none
+}
+
+test "new hours settle a proposal's check-in, one way or the other" {
+  var desk = departure_with_no_hours()
+  fitting = desk.press("h2m\r")
+  expect shows(fitting, "Budget 10:30 2m Bo Edna on time") and not shows(fitting, "flagged")
+  expect shows(desk.press("h3m\r"), "Budget 10:30 3m - Edna ! no one can")
 }

@@ -118,76 +118,6 @@ test "an edit that makes a reporter late is accepted and flagged" {
   expect shows(desk.press("\ts16\r"), "Mayor profile 17:00 4h Ann Edna ! 40m short")
 }
 
-test "when a reporter leaves, the proposal is accepted with one key" {
-  var desk = Driver(sample.desk())
-  proposed = desk.press("lan\r")
-  expect shows(proposed, "Ann is leaving. Stories with a taker: 2 of 3.")
-  expect shows(proposed, "Council budget 13:00 1h30m Cy Edna on time")
-  expect shows(proposed, "Mayor profile 17:00 4h - Edna ! no one can")
-  expect shows(proposed, "Cy 09:00-12:00 1 30m") and not shows(proposed, "School strike")
-
-  accepted = desk.press("y")
-  expect shows(accepted, "Harbor fire 11:00 1h Bo") and shows(accepted, "School strike")
-  expect shows(accepted, "Mayor profile 17:00 4h - Edna ! no one can")
-    and not shows(accepted, "Ann")
-}
-
-test "a departure that's canceled changes nothing" {
-  var desk = Driver(sample.desk())
-  before = desk.press("")
-  expect desk.press("lan\racy\r{escape}") == before
-}
-
-test "a proposal is adjusted story by story, and refused until it fits" {
-  var desk = Driver(sample.desk())
-  expect shows(desk.press("lan\racy\r"), "Harbor fire 11:00 1h Cy Edna ! 30m short")
-  expect shows(desk.press("y"), "Refused: Cy would be 30m short.")
-  expect shows(desk.press("{down}u"), "Council budget 13:00 1h30m - Edna open")
-  expect shows(desk.press("abo\ry"), "Council budget 13:00 1h30m Bo Edna on time")
-  expect desk.state.proposal is none
-}
-
-test "a proposal that time has overtaken is refused, and p makes another" {
-  var desk = Driver(sample.desk())
-  _ = desk.press("lan\r")
-  desk.now = at(10, 1)
-  expect shows(desk.press("y"), "Refused: Bo would be 1m short.")
-  expect shows(desk.press("py"), "Harbor fire 11:00 1h - Edna ! no one can")
-}
-
-test "a flagged story can be cut, or placed by moving its deadline" {
-  var desk = Driver(sample.desk())
-  expect shows(desk.press("lan\rRDee\r14-20\r"), "Mayor profile 17:00 4h - Edna ! no one can")
-  expect shows(desk.press("/mayor\rbbbb"), "Mayor profile 18:00 4h Dee Edna on time")
-  expect shows(desk.press("xy"), "Stories with a taker: 2 of 2.")
-}
-
-test "an open proposal is made again when anyone's hours or work change" {
-  var desk = Driver(sample.desk())
-  expect shows(desk.press("lan\r/mayor\r"), "Mayor profile 17:00 4h - Edna ! no one can")
-  keys = each("RDee\r9-17\r", "\ts17\r", "h0:30\r")
-  expect shows(desk.press(keys), "Stories with a taker: 3 of 3.")
-}
-
-test "an open proposal drops a taker whose shift is cut short" {
-  var desk = Driver(sample.desk())
-  expect shows(desk.press("lan\r\t{down}s11\r"), "Council budget 13:00 1h30m Bo Edna on time")
-  expect not shows(desk.press("y"), "Refused") and desk.state.proposal is none
-}
-
-test "a proposal that has been adjusted keeps its takers when a reporter arrives" {
-  var desk = Driver(sample.desk())
-  screen = desk.press("lan\ruRDee\r9-17\r")
-  expect shows(screen, "Harbor fire 11:00 1h - Edna open")
-  expect shows(screen, "Council budget 13:00 1h30m Cy Edna on time")
-}
-
-test "the last reporter can leave" {
-  var desk = Driver(sample.desk())
-  expect shows(desk.press("lcy\r"), "Cy is leaving. They have no stories.")
-  expect shows(desk.press("yl\ryl\ry"), "4 flagged") and desk.state.reporters.is_empty()
-}
-
 test "o asks for the terminal, and the first line of the selected story's notes is shown" {
   var desk = Driver(sample.desk())
   _ = desk.press("o")
@@ -211,32 +141,4 @@ test "a deadline can't be bumped off the calendar" {
   var desk = Driver(sample.desk())
   expect shows(desk.press("d9999-12-30 23:50\rb"), "Refused: the deadline can't move that far.")
   expect shows(desk.press("d1970-01-01 0:10\rB"), "Refused: the deadline can't move that far.")
-}
-
-const taken = "Refused: someone already has that name."
-
-fn desk_with_ann_lee() -> Driver {
-  var desk = Driver(sample.desk())
-  expect shows(desk.press("RAnn Lee\r9-17\r"), "Ann Lee 09:00-17:00")
-  desk
-}
-
-test "a name that differs only in its spaces is taken" {
-  var desk = desk_with_ann_lee()
-  name = each("Ann\u{a0}Lee", "ann  lee", "Ann Lee\u{200b}", "Ann \u{200b} Lee")
-  expect shows(desk.press("R{name}\r9-17\r"), taken)
-  _ = desk.press(escape)
-  expect shows(desk.press("RAnnLee\r9-17\r"), "AnnLee 09:00-17:00")
-  expect shows(desk.press("EEd\u{2060}na\r"), taken)
-}
-
-test "a zero-width space alone is a blank name or title" {
-  var desk = Driver(sample.desk())
-  (keys, refusal) = each(
-    ("R", "Name should be"),
-    ("E", "Name should be"),
-    ("n", "Title should be"),
-    ("t\x15", "Title should be"),
-  )
-  expect shows(desk.press("{keys}\u{200b}\r"), refusal)
 }

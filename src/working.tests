@@ -2,7 +2,6 @@
 import server/scenarios { read_file, wait }
 import ./driver { Driver, down, escape, newsroom, shows }
 import ./main
-import ./sample
 import ./saved
 import ./scenes { kill, press, screen, set_clock, start_board, start_on }
 
@@ -51,37 +50,6 @@ test "a story that has run out stays so when it's unassigned, saved and handed o
   desk.restart()
   expect shows(desk.press("abo\r"), "Budget 13:00 1m? Bo Edna ! check in")
   expect shows(desk.press_at(13, 0), "Budget 13:00 1m? Bo Edna ! 1m short")
-}
-
-test "a proposal flags a running story whose hours have run out" {
-  var desk = newsroom()
-  _ = desk.press("d13:00\rw")
-  shown = desk.press_at(12, 10, "lann\r")
-  expect shows(shown, "Budget 13:00 *1m? Bo Edna ! check in") and shows(shown, "1 flagged")
-}
-
-// It's 10:00, and Ann is leaving with Budget at 1m?. Bo has two minutes to spare before it's due.
-fn departure_with_no_hours() -> Driver {
-  var desk = Driver(sample.budget_desk())
-  _ = desk.press_at(9, 0, "h30m\rd10:30\rw")
-  _ = desk.press_at(10, 0, "wnCourts\r10:30\r28m\r\rabo\rlann\r")
-  desk
-}
-
-test "a story that a proposal flags for a check-in has a taker, and can be accepted" {
-  var desk = departure_with_no_hours()
-  shown = desk.press("")
-  expect shows(shown, "Budget 10:30 1m? Bo Edna ! check in") and shows(shown, "1 flagged")
-  expect shows(shown, "Stories with a taker: 1 of 1.")
-  expect shows(desk.press("y"), "Budget 10:30 1m? Bo Edna ! check in")
-    and desk.state.proposal is none
-}
-
-test "new hours settle a proposal's check-in, one way or the other" {
-  var desk = departure_with_no_hours()
-  fitting = desk.press("h2m\r")
-  expect shows(fitting, "Budget 10:30 2m Bo Edna on time") and not shows(fitting, "flagged")
-  expect shows(desk.press("h3m\r"), "Budget 10:30 3m - Edna ! no one can")
 }
 
 test "an assignment goes by what's left, and pauses the story only if it's accepted" {
