@@ -3,21 +3,12 @@ import unix
 import server/scenarios {
   HostProcess, read_file_bytes, remove_file, set_disk_fault, wait, write_file,
 }
+import ./driver { shows }
 import ./main
-import ./sample
-import ./saved
 import ./scenes {
-  Ending, KeptFile, allow_new_files, board_file, copies, end, has_folder, notice_for, numbered_copy,
-  output_of, pause_save, press, remove_folder, saved_editors, screen, set_clock, start_board,
-  start_on, start_with_save_blocked, with_hand,
-}
-
-// This has odd spacing, so it isn't how the board would write it.
-fn budget_file() -> Text { saved.encode(sample.budget_desk()).replace(": ", " :  ") }
-
-fn open_budget() -> HostProcess {
-  set_clock(10h)
-  start_on(budget_file())
+  Ending, KeptFile, allow_new_files, board_file, budget_file, copies, end, has_folder, notice_for,
+  numbered_copy, open_budget, output_of, pause_save, press, remove_folder, restart, saved_editors,
+  screen, start_board, start_with_save_blocked, with_hand,
 }
 
 fn add_fire(running: HostProcess) {
@@ -74,6 +65,18 @@ test "a hangup saves a board whose file was emptied, or whose folder was removed
     shown = screen(start_board())
     expect shown.contains("Budget") and shown.contains("Fire")
     expect copies() == if is_emptied { [numbered_copy(1, "")] } else { [] }
+  })
+}
+
+test "only closing makes a removed folder again" with scenarios {
+  scenarios.run(main.main, autostart: false, () => {
+    running = open_budget()
+    remove_folder()
+    press(running, "b", "Not saved")
+    wait(3s)
+    expect not has_folder()
+
+    expect shows(screen(restart(running)), "Budget 13:15") and copies().is_empty()
   })
 }
 

@@ -1,11 +1,13 @@
 // Starts the board on a folder that's in use, or on a file that was edited by hand.
 import server/scenarios { start_command, wait, write_file }
 import ./capacity { Minute, Shift }
-import ./driver { newsroom, shows }
+import ./driver { escape, newsroom, shows }
 import ./main
 import ./sample { at }
 import ./saved
-import ./scenes { board_file, kill, output_of, press, restart, screen, set_clock, start_on }
+import ./scenes {
+  board_file, budget_file, kill, output_of, press, restart, screen, set_clock, start_on,
+}
 import ./times { moment_of }
 
 test "a second copy is kept out, and a killed one has lost nothing" with scenarios {
@@ -88,6 +90,25 @@ test "a count that began outside the shift is pointed out, until it has new hour
     expect board_file() == edited and shows(screen(second), warning)
     press(second, "h30m\r", "*30m")
     expect not shows(screen(restart(second)), "outside")
+  })
+}
+
+test "the warning is repeated until a change to the board is saved" with scenarios {
+  scenarios.run(main.main, autostart: false, () => {
+    set_clock(10h)
+    edited = budget_file().replace(`"notes"`, `"running_since": "2027-01-07T08:59:00Z", "notes"`)
+    first = start_on(edited)
+    expect shows(screen(first), warning)
+    press(first, "/budget\rlbo\r", "Bo is leaving.")
+    press(first, escape, "╭ Stories")
+
+    second = restart(first)
+    expect board_file() == edited and shows(screen(second), warning)
+    press(second, "EEli\r", "Eli")
+
+    shown = screen(restart(second))
+    expect board_file().contains(`"running_since": "2027-01-07T09:00:00.000Z"`)
+    expect shows(shown, "Budget 13:00 *1h Ann") and not shows(shown, "outside")
   })
 }
 

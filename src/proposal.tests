@@ -1,9 +1,12 @@
 // Makes, adjusts and accepts proposals, first by calls and then from the keyboard.
+import server/scenarios { wait }
 import ./board { Brief, Editor }
 import ./capacity { Shift }
 import ./driver { Driver, down, escape, newsroom, shows }
+import ./main
 import ./outlook { Status }
 import ./sample { at }
+import ./scenes { open_budget, press, restart, screen }
 
 fn summary(proposed: Proposal, desk: Board, now: Minute) -> List<(Text, Status)> {
   proposed.outlook(desk, now).rows.map(
@@ -88,6 +91,23 @@ test "a departure that's canceled changes nothing" {
   expect desk.press("lan\racy\r{escape}") == before
 }
 
+test "n and l do nothing in a proposal, and closing drops it but keeps an edit" with scenarios {
+  scenarios.run(main.main, autostart: false, () => {
+    first = open_budget()
+    press(first, "lann\r", "Ann is leaving.")
+    proposed = screen(first)
+    for key in ["n", "l"] {
+      first.type_text(key)
+      wait(1s)
+      expect screen(first) == proposed
+    }
+
+    press(first, "b", "13:15")
+    shown = screen(restart(first))
+    expect shows(shown, "Budget 13:15 2h Ann Edna on time") and not shows(shown, "Proposal")
+  })
+}
+
 test "a proposal is adjusted story by story, and refused until it fits" {
   var desk = Driver(sample.desk())
   expect shows(desk.press("lan\racy\r"), "Harbor fire 11:00 1h Cy Edna ! 30m short")
@@ -117,6 +137,17 @@ test "an open proposal is made again when anyone's hours or work change" {
   expect shows(desk.press("lan\r/mayor\r"), "Mayor profile 17:00 4h - Edna ! no one can")
   keys = each("RDee\r9-17\r", "\ts17\r", "h0:30\r")
   expect shows(desk.press(keys), "Stories with a taker: 3 of 3.")
+}
+
+test "an open proposal is made again for a new title, but not for a new editor or notes" {
+  var desk = Driver(sample.budget_desk())
+  expect shows(desk.press("h3\rEEli\rlann\r"), "Budget 13:00 3h Bo Edna on time")
+
+  _ = desk.press_at(10, 1, "eeli\r")
+  desk.state.perform(:set_notes(sample.story(desk.state.desk, "Budget"), "Call the mayor."))
+  kept = desk.press("")
+  expect shows(kept, "Budget 13:00 3h Bo Eli ! 1m short") and shows(kept, "Call the mayor.")
+  expect shows(desk.press("t vote\r"), "Budget vote 13:00 3h - Eli ! no one can")
 }
 
 test "an open proposal drops a taker whose shift is cut short" {

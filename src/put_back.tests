@@ -137,6 +137,16 @@ test "a story whose editor has been removed waits until another is picked" {
   expect shows(desk.press("z"), nothing_cut)
 }
 
+test "if both of its people have gone, z asks for an editor before it speaks of the reporter" {
+  var desk = Driver(sample.budget_desk())
+  asked = desk.press("EEli\reeli\rxylann\ry\t\t{down}xz")
+  expect shows(asked, "Who edits Budget?") and desk.state.notice == ""
+
+  back = desk.press("\r")
+  expect shows(back, "Budget 13:00 2h - Edna open")
+  expect shows(back, "Put Budget back with no reporter, since the one who had it has left.")
+}
+
 test "with no editors left, z says to add one, and the story is still remembered" {
   var desk = three_stories()
   expect shows(desk.press("xyxyxy\t\txz"), "Every story needs an editor. Press E to add one.")

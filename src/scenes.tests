@@ -107,6 +107,15 @@ pub fn set_clock(time: Duration) {
   move_clock(times.moment_of(at(0)) + time - main_host().run_function(() => Clock.now()))
 }
 
+// This has odd spacing, so it isn't how the board would write it.
+pub fn budget_file() -> Text { saved.encode(sample.budget_desk()).replace(": ", " :  ") }
+
+// Opens `sample.budget_desk` at 10:00.
+pub fn open_budget() -> HostProcess {
+  set_clock(10h)
+  start_on(budget_file())
+}
+
 pub fn board_file() -> Text {
   read_file("desk/board.json") else panic("board.json is missing")
 }

@@ -1,9 +1,16 @@
 import server/scenarios { wait }
-import ./board { Board }
+import ./board { Board, Reporter }
+import ./capacity { Shift }
 import ./driver { Driver, down, escape, shows }
 import ./main
 import ./sample { at }
+import ./saved
 import ./scenes { press, start_board }
+
+fn shows_in_order(screen: Str, rows: [Str]) -> Bool {
+  lines = rows.filter_map(row => screen.lines().find_where(line => shows(line, row)))
+  lines.size == rows.size and lines.is_sorted()
+}
 
 test "the board shows each story's deadline, hours, reporter and editor" {
   var desk = Driver(sample.desk())
@@ -27,6 +34,23 @@ test "a reassigns a story to a reporter who is picked by part of their name" {
   expect shows(screen, "Who takes Harbor fire (1h)?") and shows(screen, "Bo 1h free")
   expect shows(desk.press("y\r"), "Harbor fire 11:00 1h Cy Edna on time")
   expect shows(desk.press("u"), "Harbor fire 11:00 1h - Edna open")
+}
+
+test "reporters are listed by name, and offered for a story by the time that they have" {
+  var saved_desk = sample.budget_desk()
+  _ = saved_desk.add_reporter(Reporter { name: "al", shift: Shift { start: at(6), end: at(10) } })
+  _ = saved_desk.add_reporter(Reporter { name: "Cy", shift: Shift { start: at(9), end: at(11) } })
+  var desk = Driver(saved.decode(saved.encode(saved_desk).bytes).desk)
+  expect shows_in_order(desk.press(""), [
+    "al 06:00-10:00 0 off",
+    "Ann 09:00-17:00 1 5h",
+    "Bo 09:00-17:00 0 7h",
+    "Cy 09:00-11:00 0 1h",
+  ])
+
+  offered = desk.press("a")
+  expect shows_in_order(offered, ["Bo 3h free", "Cy only 1h free", "al only 0m free"])
+  expect offered.count(" free") == 3
 }
 
 test "a reassignment that doesn't fit is refused, and the picker stays open" {
@@ -109,6 +133,17 @@ test "a form stays open until it can be read" {
   expect shows(desk.press("ANN\rsoon\r"), "Shift should be 9:00-17:00")
   expect shows(desk.press("\x1518\r"), "someone already has that name")
   expect shows(desk.press("\tA\r"), "ANNA 10:00-18:00")
+}
+
+test "an empty deadline or hours is refused, though the field shows the present one" {
+  var desk = Driver(sample.budget_desk())
+  before = desk.press("")
+  expect shows(desk.press("d"), "Deadline 13:00")
+  expect shows(desk.press("\r"), "Deadline should be 15:30, +2h or 2027-01-08 9:00.")
+  _ = desk.press(escape)
+  expect shows(desk.press("h\r"), "Hours should be the work left: 2, 1.5, 1:30 or 45m.")
+  expect desk.press(escape) == before
+  expect desk.state.desk.stories.values == sample.budget_desk().stories.values
 }
 
 test "an edit that makes a reporter late is accepted and flagged" {

@@ -2,6 +2,7 @@
 """Opens a story's notes in real editors: one that works, one that fails, and none."""
 import glob
 
+from desks import saved_reporter, saved_story, write_board
 from terminal import Board
 
 
@@ -23,3 +24,8 @@ assert [open(name).read() for name in glob.glob("*.md") + glob.glob(".*.md")] ==
 
 latin_1 = r"printf 'Ask Jos\351 Mu\361oz' >"
 assert notes_after("o", "UTF-8.", EDITOR=latin_1) == "Ask Jos\ufffd Mu\ufffdoz"
+
+# VISUAL is preferred to EDITOR, unless it's empty.
+for visual, line in [("echo first >>", "first"), ("", "second")]:
+    write_board([saved_reporter(name, -120, 360) for name in ("Ann", "Bo")], [saved_story("Budget", 120, 120, "Ann")])
+    assert notes_after("o", f"Notes: {line}", VISUAL=visual, EDITOR="echo second >>") == f"{line}\n"
