@@ -1,7 +1,7 @@
 // What a key, a picker or a form can ask for.
 import idmap { Id }
 import ./board {
-  Board, Brief, Editor, Name, Reassignment, Reporter, Story, changes_only_editor,
+  Board, Brief, Editor, Name, Overloaded, Reassignment, Reporter, Story, changes_only_editor,
   changes_only_reporter, changes_only_story, is_given_hours, is_given_shift, is_reassigned,
   is_put_back, is_started,
 }
@@ -36,7 +36,20 @@ pub type Action =
   | add_editor(Editor)
   | remove_editor(Id<Editor>)
 
-// Returns whether this can change who has time for what.
+// Why an action wasn't carried out.
+pub type Refusal =
+  | overloaded(Overloaded)
+  | editor_in_use(story_count: Size)
+  | name_taken
+  | off_the_calendar
+  | departure_open
+  | no_reporter
+  | off_shift(Id<Reporter>)
+  | nothing_cut
+  | no_editors
+
+// Returns whether this can change what the board would propose. A title can, since the planner is
+// given stories that are due together in the order of their titles.
 pub fn Action.affects_plans(self) -> Bool {
   self is :set_title(_, _)
     | :set_deadline(_, _)

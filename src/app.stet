@@ -2,10 +2,11 @@
 // caller says what time it is.
 import idmap { Id }
 import unicode
-import ./action { Action }
+import ./action { Action, Refusal }
 import ./board { Board, Brief, Editor, Reassignment, Reporter, Story, has_same_hours, is_put_back }
 import ./capacity { Minute }
 import ./form { Form }
+import ./notices
 import ./outlook { Outlook }
 import ./picker { Picker }
 import ./proposal { Proposal }
@@ -124,18 +125,13 @@ pub fn App.warn_of_counts(edit self, doubtful: Set<Id<Story>>) {
   @notice = "{title}'s count began outside {name}'s shift. Check its hours.{more}"
 }
 
-const needs_editor = "Every story needs an editor. Press E to add one."
-
 pub fn App.begin_story(edit self) {
-  if @editors.is_empty() { @notice = needs_editor } else { @dialog = :form(form.new_story()) }
+  if @editors.is_empty() {
+    @notice = notices.needs_editor
+  } else {
+    @dialog = :form(form.new_story())
+  }
 }
-
-data OffTheCalendar {}
-
-data DepartureOpen {}
-
-type CantWork = no_reporter | off_shift(Id<Reporter>)
-type CantPutBack = nothing_cut | no_editors
 
 // If the action is refused, the notice says why, and its dialog stays open for another try.
 pub fn App.perform(edit self, action: Action) {
@@ -185,29 +181,10 @@ pub fn App.perform(edit self, action: Action) {
     }
   }
 
-  before = @dialog.take()
-  @apply(action) catch e {
-    @dialog = before
-    @notice = match e {
-      board.Overloaded(overload) => {
-        name = @desk.reporters.at(overload.reporter).name
-        "Refused: {name} would be {show_minutes(overload.shortfall)} short."
-      }
-      board.EditorInUse(use) =>
-        "Refused: that editor still has {use.story_count.with_noun("story", "stories")}."
-      board.NameTaken(_) => "Refused: someone already has that name."
-      OffTheCalendar(_) => "Refused: the deadline can't move that far."
-      DepartureOpen(_) => "Refused: finish the departure first."
-      CantWork(reason) => match reason {
-        :no_reporter => "Refused: the story has no reporter."
-        :off_shift(reporter) => "Refused: {@desk.reporters.at(reporter).name} isn't on shift."
-      }
-      CantPutBack(reason) => match reason {
-        :nothing_cut => "Refused: there's no story to put back."
-        :no_editors => needs_editor
-      }
-    }
-
+  dialog = @dialog.take()
+  @apply(action) catch refusal {
+    @dialog = dialog
+    @notice = notices.of_refusal(refusal, @desk)
     return
   }
 
@@ -290,7 +267,7 @@ fn App.apply(edit self, action: Action) {
     :unassign(story) => @set_reporter(story, none)
     :set_editor(story, editor) => @desk.set_editor(story, editor)
     :bump(story, minutes) => {
-      deadline = Minute.of(@brief(story).deadline + minutes) else fail OffTheCalendar {}
+      deadline = Minute.of(@brief(story).deadline + minutes) else fail Refusal.off_the_calendar
       @desk.set_brief(story, Brief { ..@brief(story), deadline })
     }
     :remove_story(story) => {
@@ -299,7 +276,7 @@ fn App.apply(edit self, action: Action) {
       @desk.remove_story(story)
     }
     :put_back(new_editor) => @put_back(new_editor)
-    :add_reporter(reporter) => _ = @desk.add_reporter(reporter)
+    :add_reporter(reporter) => _ = @desk.add_reporter(reporter) catch _ { fail Refusal.name_taken }
     :set_shift(reporter, shift) => @desk.set_shift(reporter, shift, @clock.now)
     :begin_departure(leaver) => {
       @proposal = Proposal(@desk, leaver, @clock.now)
@@ -308,12 +285,17 @@ fn App.apply(edit self, action: Action) {
     }
     :propose_again => @proposal = Proposal(@desk, @open_proposal().leaver, @clock.now)
     :accept_proposal => {
-      @desk.reassign(@open_proposal().reassignment(), @clock.now)
+      @desk.reassign(@open_proposal().reassignment(), @clock.now) catch overload {
+        fail Refusal.overloaded(overload)
+      }
+
       @proposal = none
     }
     :cancel_departure => @proposal = none
-    :add_editor(editor) => _ = @desk.add_editor(editor)
-    :remove_editor(editor) => @desk.remove_editor(editor)
+    :add_editor(editor) => _ = @desk.add_editor(editor) catch _ { fail Refusal.name_taken }
+    :remove_editor(editor) => @desk.remove_editor(editor) catch use {
+      fail Refusal.editor_in_use(use.story_count)
+    }
   }
 }
 
@@ -326,23 +308,24 @@ fn App.open_proposal(self) -> read Proposal {
 fn App.set_reporter(edit self, story: Id<Story>, reporter: Id<Reporter>?) {
   if edit @proposal is some(proposed) { return proposed.set_taker(story, reporter) }
   taker = reporter else return @desk.unassign(story, @clock.now)
-  @desk.reassign(Reassignment { takers: Map.of_pairs([(story, taker)]) }, @clock.now)
+  change = Reassignment { takers: Map.of_pairs([(story, taker)]) }
+  @desk.reassign(change, @clock.now) catch overload { fail Refusal.overloaded(overload) }
 }
 
 fn App.start_or_pause(edit self, story: Id<Story>) {
   now = @clock.now
-  if @proposal is not none { fail DepartureOpen {} }
-  reporter = @desk.stories.at(story).reporter else fail CantWork.no_reporter
-  if not @desk.reporters.at(reporter).shift.includes(now) { fail CantWork.off_shift(reporter) }
+  if @proposal is not none { fail Refusal.departure_open }
+  reporter = @desk.stories.at(story).reporter else fail Refusal.no_reporter
+  if not @desk.reporters.at(reporter).shift.includes(now) { fail Refusal.off_shift(reporter) }
 
   if @desk.stories.at(story).is_running(now) { return @desk.pause(story, now) }
   @desk.start(story, now)
 }
 
 fn App.put_back(edit self, new_editor: Id<Editor>?) {
-  if @proposal is not none { fail DepartureOpen {} }
-  cut = @last_cut else fail CantPutBack.nothing_cut
-  if @desk.editors.by_id.size() == 0 { fail CantPutBack.no_editors }
+  if @proposal is not none { fail Refusal.departure_open }
+  cut = @last_cut else fail Refusal.nothing_cut
+  if @desk.editors.by_id.size() == 0 { fail Refusal.no_editors }
 
   editor = new_editor else cut.editor
   if not @desk.editors.has(editor) {
