@@ -7,6 +7,7 @@ import ./board {
 }
 import ./capacity { Minute, Shift, Work }
 import ./proposal { Proposal }
+import ./put_back { LostReporter }
 
 pub type Action =
   | go_to(Id<Story>)
@@ -35,6 +36,16 @@ pub type Action =
   | cancel_departure
   | add_editor(Editor)
   | remove_editor(Id<Editor>)
+
+// What came of an action, as far as that moves the selection or calls for a notice.
+pub type Outcome =
+  | done
+  | found(Id<Story>)
+  | added(Id<Story>)
+  | started(Id<Story>)
+  | cut(title: Name)
+  | put_back(Id<Story>, LostReporter?)
+  | departure_begun
 
 // Why an action wasn't carried out.
 pub type Refusal =

@@ -2,15 +2,16 @@
 // caller says what time it is.
 import idmap { Id }
 import unicode
-import ./action { Action, Refusal }
-import ./board { Board, Brief, Editor, Reassignment, Reporter, Story, has_same_hours, is_put_back }
+import ./action { Action, Outcome, Refusal }
+import ./board { Board, Brief, Editor, Reassignment, Reporter, Story, has_same_hours }
 import ./capacity { Minute }
 import ./form { Form }
 import ./notices
 import ./outlook { Outlook }
 import ./picker { Picker }
 import ./proposal { Proposal }
-import ./times { WallClock, show_minutes }
+import ./put_back { add_again }
+import ./times { WallClock }
 
 pub type App {
   pub readonly desk: Board,
@@ -182,7 +183,7 @@ pub fn App.perform(edit self, action: Action) {
   }
 
   dialog = @dialog.take()
-  @apply(action) catch refusal {
+  outcome = @apply(action) catch refusal {
     @dialog = dialog
     @notice = notices.of_refusal(refusal, @desk)
     return
@@ -194,31 +195,21 @@ pub fn App.perform(edit self, action: Action) {
   }
 
   @refresh()
-  if action is :start_or_pause(story) and @switch_warning(story) is some(warning) {
-    @notice = warning
-  }
+  @move_selection(outcome)
+  if notices.of_outcome(outcome, self) is some(notice) { @notice = notice }
+}
 
-  if action is :remove_story(_) and @last_cut is some(cut) {
-    offer = if @proposal is none { " Press z to put it back." } else { "" }
-    @notice = "Took {cut.brief.title} off the board.{offer}"
+fn App.move_selection(edit self, outcome: Outcome) {
+  match outcome {
+    :found(story) | :added(story) | :put_back(story, _) => @select(story)
+    :departure_begun => @story_row = 0
+    :done | :started(_) | :cut(_) => {}
   }
 }
 
-// Says when a reporter has to leave the story that they've started for one that's due earlier.
-fn App.switch_warning(self, started: Id<Story>) -> Text? {
-  story = @desk.stories.at(started)
-  if not story.is_running(@clock.now) { return none }
-
-  reporter = story.reporter else panic("a running story has a reporter")
-  minute = try @outlook.workloads[reporter].switch_by(story.job(@clock.now))
-  first = @outlook.rows.first_where(row => @desk.stories.at(row.story).reporter == reporter)
-    else panic("the table lists every story")
-
-  name = @desk.reporters.at(reporter).name
-  "{name} must switch to {@brief(first.story).title} by {@clock.show(minute)}."
-}
-
-fn App.apply(edit self, action: Action) {
+// Changes the board or the proposal, or opens the dialog that has to come first. It leaves the
+// tables out of date.
+fn App.apply(edit self, action: Action) -> Outcome {
   spec is_forbidden =
     action.breaks_a_rule(old @desk, (old @proposal)?.reassignment(), old @last_cut, old @clock.now)
   claim if succeeds {
@@ -250,19 +241,15 @@ fn App.apply(edit self, action: Action) {
   claim identical(@clock, old @clock) and @revision == old @revision
 
   match action {
-    :go_to(story) => @select(story)
+    :go_to(story) => return :found(story)
     :draft_story(brief) =>
       @dialog = :picker(picker.of_editors(self, brief.title, editor => :add_story(brief, editor)))
-    :add_story(brief, editor) => {
-      story = @desk.add_story(brief, editor)
-      @refresh()
-      @select(story)
-    }
+    :add_story(brief, editor) => return :added(@desk.add_story(brief, editor))
     :set_title(story, title) => @desk.set_brief(story, Brief { ..@brief(story), title })
     :set_deadline(story, deadline) => @desk.set_brief(story, Brief { ..@brief(story), deadline })
     :set_work(story, work) => @desk.set_work(story, work, @clock.now)
     :set_notes(story, notes) => @desk.set_brief(story, Brief { ..@brief(story), notes })
-    :start_or_pause(story) => @start_or_pause(story)
+    :start_or_pause(story) => return @start_or_pause(story)
     :assign(story, taker) => @set_reporter(story, taker)
     :unassign(story) => @set_reporter(story, none)
     :set_editor(story, editor) => @desk.set_editor(story, editor)
@@ -272,16 +259,27 @@ fn App.apply(edit self, action: Action) {
     }
     :remove_story(story) => {
       @desk.pause(story, @clock.now)
-      @last_cut = @desk.stories.at(story)
+      cut = @desk.stories.at(story)
       @desk.remove_story(story)
+      @last_cut = cut
+      return :cut(cut.brief.title)
     }
-    :put_back(new_editor) => @put_back(new_editor)
+    :put_back(new_editor) => {
+      cut = @story_to_put_back()
+      editor = new_editor else cut.editor
+      if @desk.editors.has(editor) {
+        (story, lost) = add_again(edit @desk, Story { ..cut, editor }, @clock.now)
+        @last_cut = none
+        return :put_back(story, lost)
+      }
+
+      @dialog = :picker(picker.of_editors(self, cut.brief.title, chosen => :put_back(chosen)))
+    }
     :add_reporter(reporter) => _ = @desk.add_reporter(reporter) catch _ { fail Refusal.name_taken }
     :set_shift(reporter, shift) => @desk.set_shift(reporter, shift, @clock.now)
     :begin_departure(leaver) => {
       @proposal = Proposal(@desk, leaver, @clock.now)
-      @refresh()
-      @story_row = 0
+      return :departure_begun
     }
     :propose_again => @proposal = Proposal(@desk, @open_proposal().leaver, @clock.now)
     :accept_proposal => {
@@ -297,6 +295,8 @@ fn App.apply(edit self, action: Action) {
       fail Refusal.editor_in_use(use.story_count)
     }
   }
+
+  :done
 }
 
 fn App.brief(self, story: Id<Story>) -> read Brief { @desk.stories.at(story).brief }
@@ -312,53 +312,24 @@ fn App.set_reporter(edit self, story: Id<Story>, reporter: Id<Reporter>?) {
   @desk.reassign(change, @clock.now) catch overload { fail Refusal.overloaded(overload) }
 }
 
-fn App.start_or_pause(edit self, story: Id<Story>) {
+fn App.start_or_pause(edit self, story: Id<Story>) -> Outcome {
   now = @clock.now
   if @proposal is not none { fail Refusal.departure_open }
   reporter = @desk.stories.at(story).reporter else fail Refusal.no_reporter
   if not @desk.reporters.at(reporter).shift.includes(now) { fail Refusal.off_shift(reporter) }
 
-  if @desk.stories.at(story).is_running(now) { return @desk.pause(story, now) }
+  if @desk.stories.at(story).is_running(now) {
+    @desk.pause(story, now)
+    return :done
+  }
+
   @desk.start(story, now)
+  :started(story)
 }
 
-fn App.put_back(edit self, new_editor: Id<Editor>?) {
+fn App.story_to_put_back(self) -> Story {
   if @proposal is not none { fail Refusal.departure_open }
   cut = @last_cut else fail Refusal.nothing_cut
   if @desk.editors.by_id.size() == 0 { fail Refusal.no_editors }
-
-  editor = new_editor else cut.editor
-  if not @desk.editors.has(editor) {
-    @dialog = :picker(picker.of_editors(self, cut.brief.title, chosen => :put_back(chosen)))
-    return
-  }
-
-  (story, refusal) = add_again(edit @desk, Story { ..cut, editor }, @clock.now)
-  if refusal is some(reason) {
-    @notice = "Put {cut.brief.title} back with no reporter, since {reason}."
-  }
-
-  @last_cut = none
-  @refresh()
-  @select(story)
-}
-
-// Adds a story, and gives it to the reporter who had it by the same rule as any assignment. Returns
-// its new id, and the reason if they can't have it.
-fn add_again(edit desk: Board, cut: Story, now: Minute) -> (Id<Story>, Text?) {
-  claim is_put_back(old desk, desk, cut, now)
-
-  story = desk.add_story(cut.brief, cut.editor)
-  reporter = cut.reporter else return (story, none)
-  if not desk.reporters.has(reporter) { return (story, "the one who had it has left") }
-
-  change = Reassignment { takers: Map.of_pairs([(story, reporter)]) }
-  proof board.one_more_job(old desk, desk, story, change, reporter, now)
-  desk.reassign(change, now) catch overload {
-    name = desk.reporters.at(reporter).name
-    return (story, "{name} would be {show_minutes(overload.shortfall)} short")
-  }
-
-  prove board.changes_only_story(old desk, desk, story, Story { ..cut, stint: none })
-  (story, none)
+  cut
 }

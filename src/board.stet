@@ -1,5 +1,5 @@
 // The desk's stories, reporters and editors, and every change that can be made to them.
-part countdown, proofs/countdown, proofs/put_back
+part countdown, proofs/countdown
 
 import idmap { Id, IdMap, NamedIdMap }
 import unicode

@@ -1,6 +1,9 @@
 // What the screen says about an action, until the next key.
-import ./action { Refusal }
-import ./board { Board, Overloaded }
+import idmap { Id }
+import ./action { Outcome, Refusal }
+import ./app { App }
+import ./board { Board, Overloaded, Story }
+import ./put_back { LostReporter }
 import ./times { show_minutes }
 
 pub const needs_editor = "Every story needs an editor. Press E to add one."
@@ -22,4 +25,39 @@ pub fn of_refusal(refusal: Refusal, desk: Board) -> Text {
 
 fn would_be_short(overload: Overloaded, desk: Board) -> Text {
   "{desk.reporters.at(overload.reporter).name} would be {show_minutes(overload.shortfall)} short"
+}
+
+// The tables have to be up to date with the action.
+pub fn of_outcome(outcome: Outcome, state: App) -> Text? {
+  match outcome {
+    :started(story) => switch_warning(story, state)
+    :cut(title) => {
+      offer = if state.proposal is none { " Press z to put it back." } else { "" }
+      "Took {title} off the board.{offer}"
+    }
+    :put_back(story, lost) => back_without_reporter(story, try lost, state.desk)
+    :done | :found(_) | :added(_) | :departure_begun => none
+  }
+}
+
+// Says when a reporter has to leave the story that they've started for one that's due earlier.
+fn switch_warning(started: Id<Story>, state: App) -> Text? {
+  story = state.desk.stories.at(started)
+  reporter = story.reporter else panic("a running story has a reporter")
+  minute = try state.outlook.workloads[reporter].switch_by(story.job(state.clock.now))
+  first = state.outlook.rows.first_where(row => state.reporter_of(row.story) == reporter)
+    else panic("the table lists every story")
+
+  name = state.desk.reporters.at(reporter).name
+  title = state.desk.stories.at(first.story).brief.title
+  "{name} must switch to {title} by {state.clock.show(minute)}."
+}
+
+fn back_without_reporter(story: Id<Story>, lost: LostReporter, desk: Board) -> Text {
+  title = desk.stories.at(story).brief.title
+  match lost {
+    :has_left => "Put {title} back with no reporter, since the one who had it has left."
+    :overloaded(overload) =>
+      "Put {title} back with no reporter, since {would_be_short(overload, desk)}."
+  }
 }
