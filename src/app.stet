@@ -32,7 +32,7 @@ pub type App {
   pub dialog: Dialog? = none,
   // Why the last key did nothing, or a word about what it did.
   pub notice: Text = "",
-  // Goes up whenever the board may have changed.
+  // Goes up with each action that isn't refused, since the board may then need saving.
   pub readonly revision: Int = 0,
   pub save_problem: Text? = none,
   // The names of the copies of board.json that were made since the last key, and when they were
@@ -134,13 +134,16 @@ pub fn App.begin_story(edit self) {
   }
 }
 
-// If the action is refused, the notice says why, and its dialog stays open for another try.
-pub fn App.perform(edit self, action: Action) {
-  // The board changes just as was asked, unless that's forbidden, and then not at all. Any change
-  // is due to be saved.
+// Returns false if the action is refused. Then the notice says why, and its dialog stays open for
+// another try.
+pub fn App.perform(edit self, action: Action) -> ignorable Bool {
+  // Any change is due to be saved.
+  claim result == (@revision != old @revision)
+
+  // The board changes just as was asked, unless that's forbidden, and then not at all.
   spec is_forbidden =
     action.breaks_a_rule(old @desk, (old @proposal)?.reassignment(), old @last_cut, old @clock.now)
-  claim if @revision != old @revision {
+  claim if result {
     not is_forbidden
       and action.is_carried_out(
         old @desk,
@@ -154,7 +157,7 @@ pub fn App.perform(edit self, action: Action) {
   }
 
   claim @last_cut
-    == if @revision != old @revision {
+    == if result {
       action.remembered(old @desk, old @last_cut, old @clock.now)
     } else {
       old @last_cut
@@ -167,7 +170,7 @@ pub fn App.perform(edit self, action: Action) {
     }
   }
 
-  claim if @revision != old @revision {
+  claim if result {
     action.steers(old @proposal, @proposal, @desk)
   } else {
     identical(@proposal, old @proposal)
@@ -186,7 +189,7 @@ pub fn App.perform(edit self, action: Action) {
   outcome = @apply(action) catch refusal {
     @dialog = dialog
     @notice = notices.of_refusal(refusal, @desk)
-    return
+    return false
   }
 
   @revision += 1
@@ -197,6 +200,7 @@ pub fn App.perform(edit self, action: Action) {
   @refresh()
   @move_selection(outcome)
   if notices.of_outcome(outcome, self) is some(notice) { @notice = notice }
+  true
 }
 
 fn App.move_selection(edit self, outcome: Outcome) {

@@ -48,9 +48,8 @@ pub fn show(edit state: App, now: Minute) {
   }
 
   if ui.is_pressed(:char('z')) {
-    revision = state.revision
-    state.perform(:put_back(none))
-    if state.revision != revision { ui.focus("stories") }
+    is_accepted = state.perform(:put_back(none))
+    if is_accepted { ui.focus("stories") }
   }
 
   if ui.is_pressed(:char('q')) { ui.quit() }
