@@ -11,7 +11,7 @@ pub type Store {
   folder: Path,
   // The board as it was last loaded or saved. A save that fails may still have replaced the file,
   // so this is none after one.
-  contents: Text?,
+  last_saved: Text?,
   // What board.json can hold without having been changed elsewhere: the bytes that were last read
   // or written, and those of each save that has failed since.
   own: List<Digest>,
@@ -27,7 +27,7 @@ pub fn lock(folder: Path) -> io.Lock {
 
 pub fn open(folder: Path) -> (Store, Loaded) {
   (loaded, own) = load(folder)
-  (Store { folder, contents: saved.encode(loaded.desk), own }, loaded)
+  (Store { folder, last_saved: saved.encode(loaded.desk), own }, loaded)
 }
 
 // Returns the board, and the digest of its file if it has one.
@@ -39,25 +39,41 @@ fn load(folder: Path) -> (Loaded, List<Digest>) {
   (saved.decode(bytes), [sha256(bytes)])
 }
 
-// Writes nothing if the board hasn't changed. A file that was changed elsewhere is copied first,
-// and the copy's name is added to `copies`, even if the save then fails.
+// Doesn't touch the disk if the board hasn't changed. A file that was changed elsewhere is copied
+// first, and the copy's name is added to `copies`, even if the save then fails.
 pub fn Store.save(edit self, desk: Board, edit copies: List<Text>) {
   contents = saved.encode(desk)
-  if contents == @contents { return }
+  if contents != @last_saved { @bring_file_up_to_date(contents, edit copies) }
+}
 
-  @contents = none
+// Saves for the last time. Even a board that hasn't changed is written if its file has been removed
+// or changed elsewhere, since its work may be nowhere else.
+pub fn Store.close(edit self, desk: Board, edit copies: List<Text>) {
+  if not io.exists(@folder) { io.make_folders(@folder) }
+  @bring_file_up_to_date(saved.encode(desk), edit copies)
+}
+
+// Writes the file, unless it's the board's own and the board hasn't changed.
+fn Store.bring_file_up_to_date(edit self, contents: Str, edit copies: List<Text>) {
+  has_changed = @last_saved != contents
+  @last_saved = none  // Any step below may fail.
+
   file: Path = "{@folder}/board.json"
   found = look_at(file)
-  if found.bytes is some(bytes) and not @own.has(sha256(bytes)) and not @has_copy_of(bytes) {
-    name = keep_copy(@folder, bytes)
-    copies.push_unique(name)
-    @pending_copy = name
+  is_own = found.bytes is some(bytes) and @own.has(sha256(bytes))
+  if not is_own and found.bytes is some(other) { @keep(other, edit copies) }
+
+  if has_changed or not is_own {
+    digest = sha256(contents)
+    @own.push_unique(digest)
+    found.replace_if_unchanged(file, contents)
+    @own = [digest]
   }
 
-  digest = sha256(contents)
-  @own.push_unique(digest)
-  found.replace_if_unchanged(file, contents)
-  (@contents, @own) = (contents, [digest])
+  @last_saved = contents
+
+  // If an earlier try made the copy, a key may have dismissed its name. It's named again because
+  // the other version has only now been replaced.
   if @pending_copy.take() is some(name) { copies.push_unique(name) }
 }
 
@@ -67,6 +83,16 @@ fn look_at(file: Path) -> Snapshot {
   file_changes.snapshot(file)
 }
 
+// Copies a version that was changed elsewhere. The copy is named at once, since the save may never
+// succeed.
+fn Store.keep(edit self, bytes: [u8], edit copies: List<Text>) {
+  if @has_copy_of(bytes) { return }
+
+  name = write_copy(@folder, bytes)
+  copies.push_unique(name)
+  @pending_copy = name
+}
+
 // Without this, a save that keeps failing would make another copy at each try.
 fn Store.has_copy_of(self, bytes: [u8]) -> Bool {
   name = @pending_copy else return false
@@ -74,7 +100,7 @@ fn Store.has_copy_of(self, bytes: [u8]) -> Bool {
 }
 
 // Writes the bytes to a new file, which is as private as board.json, and returns its name.
-fn keep_copy(folder: Path, bytes: [u8]) -> Text {
+fn write_copy(folder: Path, bytes: [u8]) -> Text {
   var number = 0
   loop {
     number += 1
@@ -89,13 +115,4 @@ fn keep_copy(folder: Path, bytes: [u8]) -> Text {
 
     return name
   }
-}
-
-// Saves for the last time. Even a board that hasn't changed is written if its file has been removed
-// or changed elsewhere, since its work may be nowhere else.
-pub fn Store.close(edit self, desk: Board, edit copies: List<Text>) {
-  if not io.exists(@folder) { io.make_folders(@folder) }
-  is_intact = look_at("{@folder}/board.json").bytes is some(bytes) and @own.has(sha256(bytes))
-  if not is_intact { @contents = none }
-  @save(desk, edit copies)
 }
