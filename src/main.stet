@@ -7,12 +7,13 @@ import screen_io { ScreenIo }
 import sockets
 import system
 import terminal
-import zone
+import zone { Zone }
 import extra/term_ui as ui
 import ./app { App }
 import ./board { Board }
 import ./capacity { Minute }
 import ./notes
+import ./notices
 import ./saved
 import ./store { Store }
 import ./times { WallClock }
@@ -28,6 +29,10 @@ const time_to_stop = 5s
 const retry_interval = 2s
 
 type Failure { message: LogLine }
+
+// How the board left the screen. A terminal's failure is held here, so that the board is closed
+// before it's reported.
+type Exit = ended(ui.Ending) | no_terminal(reason: LogLine)
 
 type State {
   app: App,
@@ -77,7 +82,7 @@ fn run_pass(edit state: State) {
 }
 
 // Takes over the terminal, runs the view until it ends, and then puts the terminal back.
-fn run_on_screen(edit state: State) -> ui.Ending {
+fn run_on_screen(edit state: State) -> Exit {
   (ending, received) = terminal.full_screen(time_to_stop, screen => with ScreenIo = screen.io() {
     ui.run_with_hand_over(
       edit state,
@@ -86,27 +91,29 @@ fn run_on_screen(edit state: State) -> ui.Ending {
         current.rescued_draft = notes.edit_selected(edit current.app, screen)
       },
     )
-  })
+  }) catch e {
+    return :no_terminal("{e}")
+  }
 
   // If a signal stopped the program, it exits by that signal once main has returned.
   if received is some(signal) { Signals.exit_with_signal(signal) }
-  ending
+  :ended(ending)
 }
 
-fn report_copies(state: App) {
-  for name in state.copies {
-    Log.line("deskboard: {system.unquoted_line(view.copy_notice(name))}")
+fn report_copies(names: [Text]) {
+  for name in names {
+    Log.line("deskboard: {system.unquoted_line(notices.of_copy(name))}")
   }
 }
 
 fn save_or_print(edit state: State) {
   state.store.close(state.app.desk, edit state.app.copies) catch e {
-    report_copies(state.app)
+    report_copies(state.app.copies)
     Console.print(saved.encode(state.app.desk))
     fail Failure { message: "can't save the board, so it's printed above: {e}" }
   }
 
-  report_copies(state.app)
+  report_copies(state.app.copies)
 
   // The notes are safe now, so a draft that can't be removed is only litter.
   if state.rescued_draft is some(draft) {
@@ -124,16 +131,17 @@ fn close(edit state: State) {
   if received is some(signal) { Signals.exit_with_signal(signal) }
 }
 
-fn run(folder: Path) -> ui.Ending {
-  local = zone.local(system.time_zone()) catch e { fail Failure { message: "{e}" } }
-  _lock = store.lock(folder) catch e {
+fn lock(folder: Path) -> io.Lock {
+  store.lock(folder) catch e {
     if e.reason is :busy {
       fail Failure { message: "this board is already open elsewhere" }
     }
 
     fail Failure { message: "can't open the board: {e}" }
   }
+}
 
+fn open(folder: Path, take local: Zone) -> State {
   (opened, loaded) = store.open(folder) catch e {
     fail Failure {
       message: match e {
@@ -143,29 +151,29 @@ fn run(folder: Path) -> ui.Ending {
     }
   }
 
-  var state = State {
-    app: App(loaded.desk, WallClock { zone: local, now: current_minute() }),
-    store: opened,
-  }
+  var shown = App(loaded.desk, WallClock { zone: local, now: current_minute() })
+  shown.warn_of_counts(loaded.doubtful)
+  State { app: shown, store: opened }
+}
 
-  state.app.warn_of_counts(loaded.doubtful)
-  ending = run_on_screen(edit state) catch e {
-    close(edit state)
-    fail Failure { message: "can't use the terminal: {e}" }
-  }
-
+fn run(folder: Path) -> Exit {
+  local = zone.local(system.time_zone()) catch e { fail Failure { message: "{e}" } }
+  _lock = lock(folder)
+  var state = open(folder, local)
+  exit = run_on_screen(edit state)
   close(edit state)
-  ending
+  exit
 }
 
 fn main() -> u8 {
   options = cli.read<Options>("deskboard") catch e { return cli.report(e) }
-  ending = run(options.folder?.path() else "desk") catch failure {
+  exit = run(options.folder?.path() else "desk") catch failure {
     return io.report(1, "deskboard: {failure.message}")
   }
 
-  match ending {
-    :quit => 0
-    :interrupted => 130  // as a shell reports Ctrl-C
+  match exit {
+    :ended(:quit) => 0
+    :ended(:interrupted) => 130  // as a shell reports Ctrl-C
+    :no_terminal(reason) => io.report(1, "deskboard: can't use the terminal: {reason}")
   }
 }

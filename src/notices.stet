@@ -1,4 +1,4 @@
-// What the screen says about an action, until the next key.
+// What the screen says until the next key.
 import idmap { Id }
 import ./action { Outcome, Refusal }
 import ./app { App }
@@ -60,4 +60,8 @@ fn back_without_reporter(story: Id<Story>, lost: LostReporter, desk: Board) -> T
     :overloaded(overload) =>
       "Put {title} back with no reporter, since {would_be_short(overload, desk)}."
   }
+}
+
+pub fn of_copy(name: Str) -> Text {
+  "board.json was changed elsewhere. That version is kept as {name}"
 }

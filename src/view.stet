@@ -8,6 +8,7 @@ import ./capacity { Minute }
 import ./dialogs
 import ./form
 import ./help
+import ./notices
 import ./picker
 import ./proposal { Proposal }
 import ./tables { alarm, muted }
@@ -32,7 +33,7 @@ pub fn show(edit state: App, now: Minute) {
 
   header(state)
   if state.save_problem is some(problem) { ui.text("Not saved: {problem}", style: alarm) }
-  for name in state.copies { ui.text(copy_notice(name), style: alarm) }
+  for name in state.copies { ui.text(notices.of_copy(name), style: alarm) }
   story_panel(edit state)
   ui.row(height: :percent(30), () => {
     reporter_panel(edit state)
@@ -56,10 +57,6 @@ pub fn show(edit state: App, now: Minute) {
   if not state.notice.is_empty() { ui.text(state.notice, style: alarm) }
   help.show(state)
   dialogs.show(edit state)
-}
-
-pub fn copy_notice(name: Str) -> Text {
-  "board.json was changed elsewhere. That version is kept as {name}"
 }
 
 fn board_keys(edit state: App) {
