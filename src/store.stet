@@ -54,7 +54,7 @@ pub fn Store.close(edit self, desk: Board, edit copies: List<Text>) {
 }
 
 // Writes the file, unless it's the board's own and the board hasn't changed.
-fn Store.bring_file_up_to_date(edit self, contents: Str, edit copies: List<Text>) {
+fn Store.bring_file_up_to_date(edit self, take contents: Text, edit copies: List<Text>) {
   has_changed = @last_saved != contents
   @last_saved = none  // Any step below may fail.
 
