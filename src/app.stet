@@ -24,7 +24,7 @@ pub type App {
   // What the three tables list. `refresh` works these out after each change, and not for each key.
   pub readonly outlook: Outlook,
   pub readonly reporters: List<Id<Reporter>> = [],
-  pub readonly at_work: Set<Id<Reporter>> = Set(),
+  pub readonly reporters_with_story_running: Set<Id<Reporter>> = Set(),
   pub readonly editors: List<EditorRow> = [],
   pub story_row: Size = 0,
   pub reporter_row: Size = 0,
@@ -93,7 +93,7 @@ fn App.refresh(edit self) {
   @outlook = outlook_for(@desk, @proposal, @clock.now)
   @reporters =
     @outlook.workloads.keys().sorted_by(id => unicode.name_key(@desk.reporters.at(id).name))
-  @at_work = @desk.at_work(@clock.now)
+  @reporters_with_story_running = @desk.reporters_with_story_running(@clock.now)
   @editors = @desk.editors.by_id.ids()
     .sorted_by(id => unicode.name_key(@desk.editors.at(id).name))
     .map(editor => EditorRow { editor, story_count: @desk.stories_edited_by(editor).size })

@@ -12,7 +12,7 @@ pub type Name = Text where not it.is_empty(), "can't be blank"
 pub data Editor { name: Name }
 pub data Reporter { name: Name, shift: Shift }
 
-// What a story is, apart from who has it. If it has a stint, `work` is what was left when that
+// What a story is, apart from who has it. If it has a count, `work` is what was left when that
 // began, so ask `Story.work_left`.
 pub data Brief {
   title: Name,
@@ -26,9 +26,12 @@ pub data Story {
   brief: Brief,
   editor: Id<Editor>,
   reporter: Id<Reporter>? = none,
-  // The part of its reporter's shift in which it's worked on, unless it's paused first.
-  stint: Shift? = none,
+  count: Count? = none,
 }
+
+// The minutes that are taken off a story's hours as they pass, from when it's started to the end of
+// its reporter's shift. It's *running* until that end, and keeps its count until it's paused.
+pub data Count { start: Minute, end: Minute } where start < end
 
 // Who is to take each of some stories. If a reporter is leaving, any story of theirs that isn't
 // listed is left with no reporter.
@@ -52,19 +55,19 @@ pub type Board {
         and if story.reporter is some(reporter) { @reporters.has(reporter) }
     }
   }
-  // A stint lies within the shift of the story's reporter, and ends with it.
+  // A count lies within the shift of the story's reporter, and ends with it.
   claim every id: Id<Story> {
-    if @stories.get(id) is some(story) and story.stint is some(stint) {
+    if @stories.get(id) is some(story) and story.count is some(count) {
       story.reporter is some(reporter)
         and @reporters.get(reporter)?.shift is some(shift)
-        and shift.start <= stint.start
-        and stint.end == shift.end
+        and shift.start <= count.start
+        and count.end == shift.end
     }
   }
   // A reporter works on one story at a time.
   claim every first: Id<Story>, second: Id<Story> {
     if @stories.get(first) is some(one) and @stories.get(second) is some(other) {
-      first == second or one.reporter != other.reporter or one.stint is none or other.stint is none
+      first == second or one.reporter != other.reporter or one.count is none or other.count is none
     }
   }
   // Apart from loading a saved board, `reassign` is the only way to hand a story to a reporter.
@@ -277,7 +280,7 @@ pub fn Board.remove_story(edit self, story: Id<Story>) {
 
 // For loading a saved board, whose reporters may have fallen behind since they took their stories.
 pub fn Board.restore_reporter(edit self, story: Id<Story>, reporter: Id<Reporter>) {
-  require @stories.has(story) and @reporters.has(reporter) and @stories.at(story).stint is none
+  require @stories.has(story) and @reporters.has(reporter) and @stories.at(story).count is none
   claim changes_only_story(old self, self, story, Story { ..(old @stories).at(story), reporter })
 
   @stories.at(story).reporter = reporter

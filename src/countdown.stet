@@ -1,12 +1,12 @@
 // Counts a story's hours down while it's being worked on.
 //
-// Time passing changes nothing on the board. What's left is worked out from the story's stint and
+// Time passing changes nothing on the board. What's left is worked out from the story's count and
 // the minute, so it's the same whether or not the board stayed open.
 part of board
 
 fn Story.minutes_worked(self, now: Minute) -> Size {
-  stint = @stint else return 0
-  stint.minutes_left(stint.start, now)
+  count = @count else return 0
+  max(min(now, count.end) - count.start, 0)
 }
 
 // The board can't know that a story is finished, so this stops at one minute.
@@ -20,11 +20,19 @@ pub fn Story.job(self, now: Minute) -> Job {
   Job { deadline: @brief.deadline, work: @work_left(now) }
 }
 
-pub fn Story.is_running(self, now: Minute) -> Bool { @stint is some(stint) and now < stint.end }
+pub fn Story.is_running(self, now: Minute) -> Bool { @count is some(count) and now < count.end }
+
+// Counts from this minute to the end of the shift. A clock that was set back may show a time before
+// the shift, and then the count waits for it.
+fn Story.start_count(edit self, shift: Shift, now: Minute) {
+  require now < shift.end
+
+  @count = Count { start: max(now, shift.start), end: shift.end }
+}
 
 fn Story.pause(edit self, now: Minute) {
   (@brief.work, @brief.ran_out) = (@work_left(now), @has_run_out(now))
-  @stint = none
+  @count = none
 }
 
 fn Story.hand_to(edit self, reporter: Id<Reporter>?, now: Minute) {
@@ -38,7 +46,7 @@ pub spec fn Story.paused(self, now: Minute) -> Story {
   Story {
     ..self,
     brief: Brief { ..@brief, work: @work_left(now), ran_out: @has_run_out(now) },
-    stint: none,
+    count: none,
   }
 }
 
@@ -48,13 +56,12 @@ pub spec fn Story.handed_to(self, reporter: Id<Reporter>?, now: Minute) -> Story
 }
 
 // Returns the story that a reporter is working on, or was when their shift ended.
-fn Board.story_in_hand(self, reporter: Id<Reporter>) -> Id<Story>? {
+fn Board.story_with_count(self, reporter: Id<Reporter>) -> Id<Story>? {
   @stories.ids()
-    .first_where(id => @stories.at(id).reporter == reporter and @stories.at(id).stint is not none)
+    .first_where(id => @stories.at(id).reporter == reporter and @stories.at(id).count is not none)
 }
 
-// Returns the reporters who have a story running.
-pub fn Board.at_work(self, now: Minute) -> Set<Id<Reporter>> {
+pub fn Board.reporters_with_story_running(self, now: Minute) -> Set<Id<Reporter>> {
   Set.of(@stories.values.filter_map(story => if story.is_running(now) {
     story.reporter
   } else {
@@ -69,7 +76,7 @@ pub spec fn is_started(before: Board, after: Board, started: Id<Story>, now: Min
     and identical(after.editors, before.editors)
     and every id: Id<Story> {
       after.stories.get(id) == before.stories.get(id).map(story => if id == started {
-        Story { ..story.paused(now), stint: before.rest_of_shift(reporter, now) }
+        Story { ..story.paused(now), count: before.rest_of_shift(reporter, now) }
       } else if story.reporter == reporter {
         story.paused(now)
       } else {
@@ -84,8 +91,8 @@ pub fn Board.start(edit self, story: Id<Story>, now: Minute) {
   claim is_started(old self, self, story, now)
 
   reporter = @stories.at(story).reporter else panic("a story that's started has a reporter")
-  if @story_in_hand(reporter) is some(other) { @pause(other, now) }
-  @stories.at(story).stint = Shift { start: now, end: @reporters.at(reporter).shift.end }
+  if @story_with_count(reporter) is some(other) { @pause(other, now) }
+  @stories.at(story).start_count(@reporters.at(reporter).shift, now)
 }
 
 pub fn Board.pause(edit self, story: Id<Story>, now: Minute) {
@@ -106,7 +113,7 @@ pub spec fn is_given_hours(
   before.stories.get(id) is some(was) and changes_only_story(before, after, id, Story {
     ..was,
     brief: Brief { ..was.brief, work, ran_out: false },
-    stint: if was.is_running(now) { before.rest_of_shift(was.reporter, now) } else { none },
+    count: if was.is_running(now) { before.rest_of_shift(was.reporter, now) } else { none },
   })
 }
 
@@ -129,16 +136,16 @@ pub spec fn is_given_shift(
       after.stories.get(id) == before.stories.get(id).map(story => if story.reporter != reporter {
         story
       } else if story.is_running(now) and shift.start <= now < shift.end {
-        Story { ..story.paused(now), stint: after.rest_of_shift(reporter, now) }
+        Story { ..story.paused(now), count: after.rest_of_shift(reporter, now) }
       } else {
         story.paused(now)
       })
     }
 }
 
-spec fn Board.rest_of_shift(self, reporter: Id<Reporter>?, now: Minute) -> Shift? {
+spec fn Board.rest_of_shift(self, reporter: Id<Reporter>?, now: Minute) -> Count? {
   shift = (try @reporters.get(try reporter)).shift
-  if now < shift.end { Shift { start: max(now, shift.start), end: shift.end } } else { none }
+  if now < shift.end { Count { start: max(now, shift.start), end: shift.end } } else { none }
 }
 
 // Sets what's left as of this minute. A running story goes on running.
@@ -152,9 +159,7 @@ pub fn Board.set_work(edit self, story: Id<Story>, work: Work, now: Minute) {
   changed.brief.ran_out = false
   changed.brief.work = work
   if was_running and changed.reporter is some(reporter) {
-    // A clock that was set back may show a time before the shift.
-    shift = @reporters.at(reporter).shift
-    changed.stint = Shift { start: max(now, shift.start), end: shift.end }
+    changed.start_count(@reporters.at(reporter).shift, now)
   }
 }
 
@@ -164,11 +169,11 @@ pub fn Board.set_shift(edit self, reporter: Id<Reporter>, shift: Shift, now: Min
   require @reporters.has(reporter)
   claim is_given_shift(old self, self, reporter, shift, now)
 
-  if @story_in_hand(reporter) is some(id) {
+  if @story_with_count(reporter) is some(id) {
     edit story = @stories.at(id)
     runs_on = story.is_running(now) and shift.includes(now)
     story.pause(now)
-    if runs_on { story.stint = Shift { start: now, end: shift.end } }
+    if runs_on { story.start_count(shift, now) }
   }
 
   @reporters.at(reporter).shift = shift

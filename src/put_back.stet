@@ -24,6 +24,6 @@ pub fn add_again(edit desk: Board, cut: Story, now: Minute) -> (Id<Story>, LostR
   proof one_more_job(old desk, desk, story, change, reporter, now)
   desk.reassign(change, now) catch overload { return (story, :overloaded(overload)) }
 
-  prove changes_only_story(old desk, desk, story, Story { ..cut, stint: none })
+  prove changes_only_story(old desk, desk, story, Story { ..cut, count: none })
   (story, none)
 }

@@ -3,7 +3,7 @@
 // follows from one key to the next.
 import idmap { Id }
 import ./app { App }
-import ./board { Board, Brief, Reporter, Story }
+import ./board { Board, Brief, Count, Reporter, Story }
 import ./capacity { Minute, Shift }
 import ./driver { Driver, down, escape, shows }
 import ./outlook { Status }
@@ -147,10 +147,10 @@ fn check_change(before: App, after: App, step: Step, now: Minute) {
   }
 }
 
-data Count { left: Int, is_running: Bool, ran_out: Bool }
+data Hours { left: Int, is_running: Bool, ran_out: Bool }
 
-fn count_of(story: Story, now: Minute) -> Count {
-  Count {
+fn hours_of(story: Story, now: Minute) -> Hours {
+  Hours {
     left: story.work_left(now),
     is_running: story.is_running(now),
     ran_out: story.has_run_out(now),
@@ -176,30 +176,30 @@ fn check_counts(before: App, after: App, step: Step, now: Minute) {
   for id in before.desk.stories.ids() {
     was = before.desk.stories.at(id)
     story = after.desk.stories.get(id) else continue
-    var count = count_of(was, before.clock.now)
+    var expected = hours_of(was, before.clock.now)
     for minute in before.clock.now..now {
-      if not count.is_running { break }
-      if count.left == 1 { count.ran_out = true } else { count.left -= 1 }
-      count.is_running = is_on_shift(before.desk, was, minute + 1)
+      if not expected.is_running { break }
+      if expected.left == 1 { expected.ran_out = true } else { expected.left -= 1 }
+      expected.is_running = is_on_shift(before.desk, was, minute + 1)
     }
 
     if step is :set_hours(hours) and id == before.selected_story() {
-      (count.left, count.ran_out) = (hours * 60 + 30, false)
+      (expected.left, expected.ran_out) = (hours * 60 + 30, false)
     }
 
     if toggled is some(chosen) and before.desk.stories.at(chosen).reporter == was.reporter {
-      count.is_running = id == chosen and not count.is_running
+      expected.is_running = id == chosen and not expected.is_running
     }
 
     if story.reporter != was.reporter or not is_on_shift(after.desk, story, now) {
-      count.is_running = false
+      expected.is_running = false
     }
 
-    expect count_of(story, now) == count
+    expect hours_of(story, now) == expected
   }
 
   for id in after.reporters {
-    expect after.at_work.has(id)
+    expect after.reporters_with_story_running.has(id)
       == after.desk.stories.values.any(story => story.reporter == id and story.is_running(now))
   }
 }
@@ -292,11 +292,11 @@ fn hours_on(desk: Board, now: Minute) -> (List<Reporter>, List<(Minute, Int)>) {
 }
 
 // Ids aren't saved, so this names the people.
-fn as_listed(desk: Board) -> List<(Brief, Shift?, Text, Text?)> {
+fn as_listed(desk: Board) -> List<(Brief, Count?, Text, Text?)> {
   desk.stories.values.map(
     story => (
       story.brief,
-      story.stint,
+      story.count,
       desk.editors.at(story.editor).name,
       story.reporter.map(id => desk.reporters.at(id).name),
     )
@@ -315,7 +315,7 @@ fn check_saving(desk: Board) {
 fn check_last_cut(before: App, after: App, step: Step, now: Minute) {
   if step is :cut and before.selected_story() is some(id) {
     was = before.desk.stories.at(id)
-    expect after.last_cut == Story { ..was, brief: brief_at(was, now), stint: none }
+    expect after.last_cut == Story { ..was, brief: brief_at(was, now), count: none }
     return
   }
 

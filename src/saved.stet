@@ -48,7 +48,7 @@ pub fn encode(desk: Board) -> Text {
     editor: desk.editors.at(story.editor).name,
     reporter: story.reporter.map(id => desk.reporters.at(id).name),
     notes: story.brief.notes,
-    running_since: story.stint.map(stint => moment_of(stint.start)),
+    running_since: story.count.map(count => moment_of(count.start)),
     ran_out: if story.brief.ran_out { true } else { none },
   })
 

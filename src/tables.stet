@@ -92,7 +92,10 @@ pub fn reporters(edit state: App) {
       match column {
         0 => ui.label(state.desk.reporters.at(id).name)
         1 => ui.label(state.clock.show_shift(load.shift))
-        2 => ui.label("{running_mark(state.at_work.has(id))}{load.jobs.size}", align: :right)
+        2 => ui.label(
+          "{running_mark(state.reporters_with_story_running.has(id))}{load.jobs.size}",
+          align: :right,
+        )
         _ if load.shortfall() > 0 =>
           ui.label("! -{show_minutes(load.shortfall())}", style: alarm, align: :right)
         _ if load.shift.end <= load.now => ui.label("off", style: muted, align: :right)

@@ -2,23 +2,23 @@
 part of board
 
 // The count, a minute at a time. It falls only while the story is running, and waits if the clock
-// has been set back to before its stint.
+// has been set back to before its count.
 pub proof fn counts_by_the_minute(story: Story, now: Minute, next: Minute) {
   require next == now + 1
 
-  spec is_counting = story.is_running(now) and story.stint is some(stint) and stint.start <= now
+  spec is_counting = story.is_running(now) and story.count is some(count) and count.start <= now
   claim story.work_left(next)
     == story.work_left(now) - if is_counting and story.work_left(now) > 1 { 1 } else { 0 }
   claim story.has_run_out(next)
     == (story.has_run_out(now) or (is_counting and story.work_left(now) == 1))
-  claim story.is_running(next) == (story.is_running(now) and story.stint?.end != next)
+  claim story.is_running(next) == (story.is_running(now) and story.count?.end != next)
 }
 
-// A story has the hours that it was given until its stint begins, and never more, whatever the
+// A story has the hours that it was given until its count begins, and never more, whatever the
 // clock shows.
 pub proof fn never_gains(story: Story, now: Minute) {
   claim story.work_left(now) <= story.brief.work
-  claim if story.stint is none or story.stint is some(stint) and now <= stint.start {
+  claim if story.count is none or story.count is some(count) and now <= count.start {
     story.work_left(now) == story.brief.work and story.has_run_out(now) == story.brief.ran_out
   }
 
@@ -77,7 +77,7 @@ pub proof fn working_in_order_keeps_up(
   deadline: Minute,
 ) {
   require desk.reporters.has(id) and desk.stories.get(running)?.reporter == id
-  require desk.stories.at(running).stint is some(stint) and stint.start <= now <= later
+  require desk.stories.at(running).count is some(count) and count.start <= now <= later
   require not desk.stories.at(running).has_run_out(later)
   require desk.stories.at(running).brief.deadline <= deadline
 

@@ -11,7 +11,7 @@ proof fn one_more_job(
 ) {
   require added.stories.get(id) is some(story)
     and story.reporter is none
-    and story.stint is none
+    and story.count is none
     and added.stories.values == before.stories.values + [story]
   require added.stories.position_of(id) == before.stories.size()
   require change.leaver is none and every other: Id<Story> {
