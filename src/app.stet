@@ -116,16 +116,6 @@ fn App.select(edit self, story: Id<Story>) {
   if @outlook.rows.find_where(row => row.story == story) is some(at) { @story_row = at }
 }
 
-// Points out the stories whose saved count began outside their reporter's shift.
-pub fn App.warn_of_counts(edit self, doubtful: Set<Id<Story>>) {
-  first = @outlook.rows.first_where(row => doubtful.has(row.story)) else return
-  reporter =
-    @desk.stories.at(first.story).reporter else panic("a story with a count has a reporter")
-  (title, name) = (@brief(first.story).title, @desk.reporters.at(reporter).name)
-  more: Text = if doubtful.size > 1 { " Likewise for {doubtful.size - 1} more." } else { "" }
-  @notice = "{title}'s count began outside {name}'s shift. Check its hours.{more}"
-}
-
 pub fn App.begin_story(edit self) {
   if @editors.is_empty() {
     @notice = notices.needs_editor

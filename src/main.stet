@@ -152,7 +152,10 @@ fn open(folder: Path, take local: Zone) -> State {
   }
 
   var shown = App(loaded.desk, WallClock { zone: local, now: current_minute() })
-  shown.warn_of_counts(loaded.doubtful)
+  if notices.of_counts_outside_shift(loaded.counts_outside_shift, shown) is some(warning) {
+    shown.notice = warning
+  }
+
   State { app: shown, store: opened }
 }
 

@@ -62,6 +62,16 @@ fn back_without_reporter(story: Id<Story>, lost: LostReporter, desk: Board) -> T
   }
 }
 
+// Points out the stories whose saved count began outside their reporter's shift, if there are any.
+pub fn of_counts_outside_shift(stories: Set<Id<Story>>, state: App) -> Text? {
+  first = try state.outlook.rows.first_where(row => stories.has(row.story))
+  story = state.desk.stories.at(first.story)
+  reporter = story.reporter else panic("a story with a count has a reporter")
+  name = state.desk.reporters.at(reporter).name
+  more: Text = if stories.size > 1 { " Likewise for {stories.size - 1} more." } else { "" }
+  "{story.brief.title}'s count began outside {name}'s shift. Check its hours.{more}"
+}
+
 pub fn of_copy(name: Str) -> Text {
   "board.json was changed elsewhere. That version is kept as {name}"
 }

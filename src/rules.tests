@@ -304,8 +304,8 @@ fn as_listed(desk: Board) -> List<(Brief, Count?, Text, Text?)> {
 }
 
 fn check_saving(desk: Board) {
-  saved.Loaded { desk: again, doubtful } = saved.decode(saved.encode(desk).bytes)
-  expect doubtful.is_empty()
+  saved.Loaded { desk: again, counts_outside_shift } = saved.decode(saved.encode(desk).bytes)
+  expect counts_outside_shift.is_empty()
   expect as_listed(again) == as_listed(desk)
   expect again.reporters.by_id.values == desk.reporters.by_id.values
   expect again.editors.by_id.values == desk.editors.by_id.values

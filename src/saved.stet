@@ -30,7 +30,7 @@ pub data Loaded {
   desk: Board,
   // The stories whose saved count began outside their reporter's shift. The board never saves one
   // so, and can't tell how long it ran.
-  doubtful: Set<Id<Story>> = Set(),
+  counts_outside_shift: Set<Id<Story>> = Set(),
 }
 
 pub fn encode(desk: Board) -> Text {
@@ -66,16 +66,20 @@ pub fn decode(bytes: [u8]) -> Loaded {
   }
 
   for reporter in saved.reporters { add_reporter(edit desk, reporter) }
-  var at_work = Set<Id<Reporter>>(), doubtful = Set<Id<Story>>()
+  var reporters_with_count = Set<Id<Reporter>>(), counts_outside_shift = Set<Id<Story>>()
   for story in saved.stories {
     id = add_story(edit desk, story)
-    if story.running_since is some(since) {
-      began_in_shift = resume(edit desk, id, read_minute(since), edit at_work)
-      if not began_in_shift { doubtful.add(id) }
-    }
+    moment = story.running_since else continue
+    since = read_minute(moment)
+    reporter = reporter_for_count(desk, id, reporters_with_count)
+    reporters_with_count.add(reporter)
+
+    shift = desk.reporters.at(reporter).shift
+    if not shift.includes(since) { counts_outside_shift.add(id) }
+    restore_count(edit desk, id, shift, since)
   }
 
-  Loaded { desk, doubtful }
+  Loaded { desk, counts_outside_shift }
 }
 
 fn add_reporter(edit desk: Board, saved: SavedReporter) {
@@ -111,23 +115,28 @@ fn add_story(edit desk: Board, saved: SavedStory) -> Id<Story> {
   story
 }
 
-// Returns whether the count began within the reporter's shift.
-fn resume(edit desk: Board, id: Id<Story>, since: Minute, edit at_work: Set<Id<Reporter>>) -> Bool {
+// Returns the reporter of a story that's saved with a count. It has to have one, and they can't
+// have a count on another story.
+fn reporter_for_count(
+  desk: Board,
+  id: Id<Story>,
+  reporters_with_count: Set<Id<Reporter>>,
+) -> Id<Reporter> {
   story = desk.stories.at(id)
-  holder = story.reporter
+  reporter = story.reporter
     else fail Damaged { reason: "{story.brief.title} is running, but has no reporter" }
 
-  reporter = desk.reporters.at(holder)
-  if at_work.has(holder) {
-    fail Damaged { reason: "{reporter.name} has two stories running" }
+  if reporters_with_count.has(reporter) {
+    fail Damaged { reason: "{desk.reporters.at(reporter).name} has two stories running" }
   }
 
-  at_work.add(holder)
+  reporter
+}
 
-  // A file that was edited by hand may give a time outside the shift, where no minutes count.
-  start = max(since, reporter.shift.start)
-  if reporter.shift.includes(start) { desk.start(id, start) }
-  reporter.shift.includes(since)
+// A file that was edited by hand may give a time outside the shift, where no minutes count.
+fn restore_count(edit desk: Board, story: Id<Story>, shift: Shift, since: Minute) {
+  start = max(since, shift.start)
+  if shift.includes(start) { desk.start(story, start) }
 }
 
 fn read_minute(moment: Moment) -> Minute {
