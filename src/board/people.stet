@@ -11,7 +11,7 @@ pub fn Board.add_editor(edit self, take editor: Editor) -> Id<Editor> {
 
   wanted = appearance(editor.name)
   if @editors.by_id.values.any(other => appearance(other.name) == wanted) { fail NameTaken {} }
-  @add_saved_editor(editor)
+  @editors.add(unicode.name_key(editor.name), editor) else fail NameTaken {}
 }
 
 // For loading a saved board, which may have names that look alike.
@@ -27,9 +27,11 @@ pub fn Board.add_saved_editor(edit self, take editor: Editor) -> Id<Editor> {
 
 pub fn Board.remove_editor(edit self, editor: Id<Editor>) {
   claim succeeds == every id: Id<Story> { (old @stories).get(id)?.editor != editor }
-  claim if succeeds { not @editors.has(editor) } else { identical(self, old self) }
-  claim if succeeds { changes_only_editor(old self, self, editor, none) }
-  claim identical(@stories, old @stories)
+  claim if succeeds {
+    changes_only_editor(old self, self, editor, none)
+  } else {
+    identical(self, old self)
+  }
 
   edited = @stories_edited_by(editor)
   if not edited.is_empty() { fail EditorInUse { story_count: edited.size } }
@@ -46,7 +48,7 @@ pub fn Board.add_reporter(edit self, take reporter: Reporter) -> Id<Reporter> {
 
   wanted = appearance(reporter.name)
   if @reporters.by_id.values.any(other => appearance(other.name) == wanted) { fail NameTaken {} }
-  @add_saved_reporter(reporter)
+  @reporters.add(unicode.name_key(reporter.name), reporter) else fail NameTaken {}
 }
 
 // For loading a saved board, which may have names that look alike.
