@@ -1,7 +1,7 @@
 // Why assigning a story that's just been added is judged as one more job for its reporter.
 part of put_back
 
-proof fn one_more_job(
+pub proof fn one_more_job(
   before: Board,
   added: Board,
   id: Id<Story>,
