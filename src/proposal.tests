@@ -1,12 +1,12 @@
 // Makes, adjusts and accepts proposals, first by calls and then from the keyboard.
-import server/scenarios { wait }
+import server/scenarios { move_clock, wait }
 import ./board { Brief, Editor }
 import ./capacity { Shift }
 import ./driver { Driver, down, escape, newsroom, shows }
 import ./main
 import ./outlook { Status }
 import ./sample { at }
-import ./scenes { open_budget, press, restart, screen }
+import ./scenes { open_budget, press, restart, screen, set_clock, start_board }
 
 fn summary(proposed: Proposal, desk: Board, now: Minute) -> List<(Text, Status)> {
   proposed.outlook(desk, now).rows.map(
@@ -69,6 +69,41 @@ test "a long story isn't flagged because a short one went to the only reporter w
   proposed = Proposal(desk, zelda, at(10))
   expect summary(proposed, desk, at(10)).last() == ("Ann", :on_time)
   expect proposed.takers.size == 9
+}
+
+test "README.md's example runs as shown, at any time of day" with scenarios {
+  scenarios.run(main.main, autostart: false, () => {
+    (time, shift) = each(
+      (0h, "18:00"),
+      (10h, "18:00"),
+      (14h + 59m, "18:00"),
+      (15h, "23:00"),
+      (17h + 59m, "23:00"),
+      (18h, "18:00"),
+      (23h + 59m, "18:00"),
+    )
+
+    set_clock(time)
+    running = start_board()
+    press(running, "EEdna\rRAnn\r{shift}\rRBo\r{shift}\rnBudget\r+2h\r30m\r\raAnn\r", "Budget")
+    press(running, "nProfile\r+3h\r2h\r\raAnn\r", "Profile")
+    move_clock(each(0m, 29m))
+    press(
+      running,
+      "nCourts\r+3h\r90m\r\raBo\rlAnn\r",
+      "Ann is leaving. Stories with a taker: 1 of 2.",
+    )
+    proposed = screen(running)
+    press(running, "y", "╭ Stories")
+    accepted = screen(running)
+
+    for shown in [proposed, accepted] {
+      expect shows(shown, " 30m Bo Edna on time") and shows(shown, "2h - Edna ! no one can")
+      expect shows(shown, "1 flagged")
+    }
+
+    expect shows(accepted, "1h30m Bo Edna on time") and not shows(accepted, "Ann")
+  })
 }
 
 test "when a reporter leaves, the proposal is accepted with one key" {
