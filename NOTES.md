@@ -24,7 +24,8 @@ None.
 12. Every board that an earlier version opened still opens, unchanged.
 
 ## Other rules
-These are the ones that neither SPEC.md nor README.md gives. A message lasts until the next key.
+These are the ones that neither SPEC.md nor README.md gives. Every message but "Not saved" lasts
+until the next key.
 
 ### Time
 - A minute that has begun still counts, so at 10:00:59 there are 60 minutes until 11:00. A part of a
