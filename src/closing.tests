@@ -1,7 +1,7 @@
 // Closes the board, whatever has happened to its file.
 import unix
 import server/scenarios {
-  HostProcess, read_file_bytes, remove_file, set_disk_fault, wait, write_file,
+  HostProcess, read_file_bytes, remove_file, set_disk_fault, start_command, wait, write_file,
 }
 import ./driver { shows }
 import ./main
@@ -209,7 +209,9 @@ test "two boards that close at once in a remade folder each leave their work" wi
   scenarios.run(main.main, autostart: false, () => {
     first = open_budget()
     remove_folder()
-    second = start_board()
+
+    // This doesn't wait for the first screen, since a shorter run is tried in more orders.
+    second = start_command("", has_terminal: true)
     press(second, "EEli\r", "Eli")
     wait(1s)
 
